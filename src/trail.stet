@@ -55,3 +55,18 @@ pub fn Trail.links(self, from: Spot, to: Spot) -> Bool {
     and (from.lane == to.lane
       or @ledges.any(ledge => ledge.has_ramp(from, to) or ledge.has_ramp(to, from)))
 }
+
+fn Trail.step_into(self, from: Spot, way: Way, lane: Lane) -> Spot? {
+  to = Spot { lane, column: from.column + way.offset }
+  if @links(from, to) { to } else { none }
+}
+
+// Returns the next spot along a lane. From the end of a ledge, that's the foot of its ramp.
+pub fn Trail.straight_on(self, from: Spot, way: Way) -> Spot? {
+  @step_into(from, way, from.lane) else @step_into(from, way, :main)
+}
+
+// Returns the spot on a ledge in this lane that a ramp leads to from the trail.
+pub fn Trail.up_ramp(self, from: Spot, way: Way, lane: Lane) -> Spot? {
+  if from.lane == :main and lane != :main { @step_into(from, way, lane) } else { none }
+}

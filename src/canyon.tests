@@ -1,0 +1,53 @@
+import ./helpers { drive, sample, sketch }
+import ./walker { carrier }
+
+test "the strings start at the two ends, facing each other" {
+  expect sketch(sample([1, 0], [2])) == "a-b-M . . . . H-x-x"
+  expect sketch(sample([0], [2, 1])) == "a-M . . . H-x H-x-x"
+}
+
+test "a string follows its handler, and can be backed up" {
+  var canyon = sample([1, 0], [2])
+  drive(edit canyon, carrier, ">>")
+  expect sketch(canyon) == ". . a-b-M . . H-x-x"
+  drive(edit canyon, carrier, "<")
+  expect sketch(canyon) == ". a-b-M . . . H-x-x"
+}
+
+test "nobody walks off the trail, or through anyone" {
+  var canyon = sample([1, 0], [2])
+  expect drive(edit canyon, carrier, "<") fails :no_ground
+  drive(edit canyon, carrier, ">>>>")
+  expect drive(edit canyon, carrier, ">") fails :blocked
+  expect drive(edit canyon, 3, "<") fails :blocked
+  expect sketch(canyon) == ". . . . a-b-M H-x-x"
+}
+
+test "only a handler can be told to move" {
+  var canyon = sample([1, 0], [2])
+  expect drive(edit canyon, each(1, 2, 4, 6, 255), ">") fails :no_handler
+}
+
+test "one string stands aside on a ledge while another goes by" {
+  var canyon = sample([0], [2])
+  expect drive(edit canyon, carrier, "^") fails :no_ramp
+  drive(edit canyon, carrier, ">>^>")
+  drive(edit canyon, 2, "<<<<")
+  expect sketch(canyon, :wall) == "a-M"
+  drive(edit canyon, carrier, ">")
+  expect sketch(canyon) == ". . . H-x-x M . . ." and sketch(canyon, :wall) == ". a-"
+}
+
+test "a string that's longer than a dead-end ledge still blocks the trail" {
+  var canyon = sample([1, 0], [1], :uphill_end)
+  drive(edit canyon, carrier, ">^>")
+  expect drive(edit canyon, carrier, ">") fails :no_ground
+  expect drive(edit canyon, 3, "<<<<<") fails :blocked
+  expect sketch(canyon, :wall) == "b-M"
+}
+
+test "a string can be backed onto a ledge" {
+  var canyon = sample([0], [1], :uphill_end)
+  drive(edit canyon, 2, "<<<<<<^>")
+  expect sketch(canyon, :wall) == "H-x"
+}
