@@ -11,21 +11,30 @@ pub fn Canyon.new(take trail: Trail, lineup: Lineup) -> Canyon {
 
 // What a handler is told to do. Each is one key, so any list of moves can be played by hand.
 pub type Command =
-  // Lead or back the string one step.
+  // Lead or back the string one step. If a loose mule is in the way, tie it on instead.
   | walk(Way)
   // Turn onto a ledge in this lane, with whichever end of the string is at its ramp.
   | turn(Lane)
+  // Untie a rope, where the one in the handler's hand is number 1.
+  | untie(rope: u8)
 
 pub data Move { handler: Id, command: Command }
 
-// What a move comes to. `end` is the walker at the end of the string that goes first.
-pub type Action = step(end: Id, way: Way, to: Spot)
+// What a move comes to. It happens just beyond `end`, who is the farthest that way of those who are
+// in the handler's string both before and after it.
+pub type Action =
+  | step(end: Id, way: Way, to: Spot)
+  | tie(end: Id, way: Way, mule: Id)
+  | untie(end: Id, way: Way, mule: Id)
 
 pub table Refusal | message: Str {
   no_handler      | "Mules don't move without a handler."
   no_ground       | "There's no more ground that way."
   no_ramp         | "To take a ledge, bring an end of the string to the foot of its ramp."
   blocked         | "Someone is in the way, and there's no room to pass."
+  hands_full      | "A handler leads one string. Back its tail up to that mule to tie it on."
+  mid_string      | "Loose mules can only be tied on by the end of their string."
+  no_rope         | "This string has no rope with that number."
 }
 
 pub fn Canyon.walker_at(self, spot: Spot) -> Id? {
@@ -41,6 +50,23 @@ fn Canyon.end_of(self, member: Id, way: Way) -> Id {
   var end = member
   while @walkers[end].rope(way) is some(next) { end = next }
   end
+}
+
+// Returns the side of a handler that their mules are on.
+fn Canyon.rear_of(self, handler: Id) -> Way {
+  if @walkers[handler].uphill_rope is none { :downhill } else { :uphill }
+}
+
+// Returns the mules that a handler leads, from the first to the last.
+pub fn Canyon.mules_of(self, handler: Id) -> List<Id> {
+  rear = @rear_of(handler)
+  var mules = List<Id>(), last = handler
+  while @walkers[last].rope(rear) is some(next) {
+    mules.push(next)
+    last = next
+  }
+
+  mules
 }
 
 // Works out what a move would do, without making it.
@@ -62,18 +88,36 @@ pub fn Canyon.action_for(self, move: Move) -> Action {
 
       fail Refusal.no_ramp
     }
+    :untie(rope) => @find_knot(move.handler, rope) else fail Refusal.no_rope
   }
 }
 
 fn Canyon.advance(self, end: Id, way: Way, to: Spot) -> Action {
-  if @walker_at(to) is not none { fail Refusal.blocked }
-  :step(end, way, to)
+  other = @walker_at(to) else return :step(end, way, to)
+  if @has_handler(@walkers[other].head) { fail Refusal.blocked }
+  if @has_handler(end) and @walkers[end].rope(way.opposite()) is not none {
+    fail Refusal.hands_full
+  }
+
+  // From a ramp, a string can come up against the side of another.
+  if @walkers[other].rope(way.opposite()) is not none { fail Refusal.mid_string }
+  :tie(end, way, other)
+}
+
+fn Canyon.find_knot(self, handler: Id, rope: u8) -> Action? {
+  if rope == 0 { return none }
+  rear = @rear_of(handler)
+  var end = handler
+  for _ in 1..rope { end = try @walkers[end].rope(rear) }
+  Action.untie(end, rear, try @walkers[end].rope(rear))
 }
 
 pub fn Canyon.play(edit self, move: Move) -> Action {
   action = @action_for(move)
   @walkers = match action {
     :step(_, way, to) => stepped(@walkers, move.handler, way, to)
+    :tie(end, way, mule) => tied(@walkers, end, way, mule)
+    :untie(end, way, mule) => untied(@walkers, end, way, mule)
   }
 
   action
@@ -88,4 +132,32 @@ fn stepped(walkers: [Walker], handler: Id, way: Way, to: Spot) -> List<Walker> {
       spot: if walker.rope(way) is some(ahead) { walkers[ahead].spot } else { to },
     }
   })
+}
+
+// The mule, and any that are roped to it, join the string.
+fn tied(walkers: [Walker], end: Id, way: Way, mule: Id) -> List<Walker> {
+  var joined = walkers.map(walker => {
+    if walker.is_in(walkers[mule].head) {
+      Walker { ..walker, head: walkers[end].head }
+    } else {
+      walker
+    }
+  })
+
+  joined[end].set_rope(way, mule)
+  joined[mule].set_rope(way.opposite(), end)
+  joined
+}
+
+// The mule, and any behind it, stay roped together as a string with no handler.
+fn untied(walkers: [Walker], end: Id, way: Way, mule: Id) -> List<Walker> {
+  kept = walkers[end]
+  var parted = walkers.map(walker => {
+    is_left = walker.is_in(kept.head) and way.leads(kept.spot.column, walker.spot.column)
+    if is_left { Walker { ..walker, head: mule } } else { walker }
+  })
+
+  parted[end].set_rope(way, none)
+  parted[mule].set_rope(way.opposite(), none)
+  parted
 }

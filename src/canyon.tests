@@ -51,3 +51,51 @@ test "a string can be backed onto a ledge" {
   drive(edit canyon, 2, "<<<<<<^>")
   expect sketch(canyon, :wall) == "H-x"
 }
+
+test "untied mules stay where they are, roped to each other" {
+  var canyon = sample([1, 0], [2])
+  drive(edit canyon, carrier, "1>>")
+  expect sketch(canyon) == "a-b . . M . . H-x-x"
+  expect canyon.mules_of(carrier).is_empty()
+}
+
+test "only a rope that the string has can be untied" {
+  var canyon = sample([1, 0], [2])
+  expect drive(edit canyon, carrier, each("0", "3", "22", "11")) fails :no_rope
+}
+
+test "walking or backing up to a loose mule ties it on" {
+  var canyon = sample([1, 0], [2])
+  drive(edit canyon, carrier, each("1><<", "2><<", "21<<"))
+  expect sketch(canyon) == "a-b-M . . . . H-x-x"
+  expect canyon.mules_of(carrier) == [1, 2]
+}
+
+test "a mule can be parked on a ledge" {
+  var canyon = sample([1, 0], [1])
+  drive(edit canyon, carrier, ">^>>>2")
+  expect sketch(canyon) == ". . . . . . b-M H-x" and sketch(canyon, :wall) == ". a"
+  drive(edit canyon, carrier, "<<<")
+  expect sketch(canyon) == ". . . b-M . . . H-x" and sketch(canyon, :wall) == ". a"
+}
+
+test "any handler can lead loose mules, but not on both sides" {
+  var canyon = sample([1, 0], [1])
+  drive(edit canyon, carrier, "1>^")
+  expect drive(edit canyon, 3, "<<<<<<<") fails :hands_full
+  drive(edit canyon, 3, ">1<<")
+  expect sketch(canyon) == "a-b-H . x . . . . ."
+}
+
+test "a handler who goes around loose mules leads them in the opposite order" {
+  var canyon = sample([1, 0], [1])
+  drive(edit canyon, carrier, ">>>>1^<<>")
+  expect sketch(canyon) == ". . . M-a-b . . H-x"
+  expect canyon.mules_of(carrier) == [2, 1]
+}
+
+test "a string can't be tied to the side of another" {
+  var canyon = sample([1, 0], [1])
+  drive(edit canyon, carrier, ">>>1>^<")
+  expect drive(edit canyon, carrier, "<") fails :mid_string
+}

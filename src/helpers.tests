@@ -19,7 +19,7 @@ pub fn command_for(key: Char) -> Command {
     '>' => :walk(:downhill)
     '^' => :turn(:wall)
     'v' => :turn(:drop)
-    else => panic("that isn't a command")
+    else => :untie(u8(key.to_digit(10) else panic("that isn't a command")))
   }
 }
 
