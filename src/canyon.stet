@@ -1,6 +1,6 @@
 // Where everyone stands, and the moves that change it. Only this module can move anyone.
 import ./trail { Lane, Spot, Trail, Way }
-import ./walker { Id, Lineup, Walker }
+import ./walker { Id, Lineup, Walker, carrier }
 
 pub type Canyon { pub readonly trail: Frozen<Trail>, pub readonly walkers: List<Walker> }
 
@@ -120,8 +120,60 @@ pub fn Canyon.play(edit self, move: Move) -> Action {
     :untie(end, way, mule) => untied(@walkers, end, way, mule)
   }
 
+  if @mule_to_deliver() is some(mule) { @walkers = delivered(@walkers, mule) }
+  if @is_home(move.handler) { @walkers = sent_home(@walkers, move.handler) }
   action
 }
+
+// Returns whether a handler leads all of their own mules that are left, and nobody else's.
+pub fn Canyon.is_whole(self, handler: Id) -> Bool {
+  @walkers.all(walker => walker.is_gone or (walker.owner == handler) == (walker.head == handler))
+}
+
+// Returns whether a stop is still waiting for its mail.
+pub fn Canyon.is_waiting(self, stop: u8) -> Bool {
+  @walkers.any(walker => walker.role == :mail(stop) and not walker.is_gone)
+}
+
+// Returns whether this is a mail mule that stands at its own stop.
+pub fn Canyon.is_at_stop(self, mule: Walker) -> Bool {
+  mule.role is :mail(stop)
+    and @trail.stops.get(stop) is some(column)
+    and mule.stands_on(Spot { lane: :main, column })
+}
+
+pub type Holdup = earlier_stop | not_whole | not_last
+
+// Returns why a mule's mail couldn't come off now, even at its stop.
+pub fn Canyon.holdup(self, mule: Walker, stop: u8) -> Holdup? {
+  if @walkers.any(other => not other.is_gone and other.role is :mail(earlier) and earlier < stop) {
+    return :earlier_stop
+  }
+
+  if mule.head != carrier or not @is_whole(carrier) { return :not_whole }
+  if mule.rope(@rear_of(carrier)) is not none { return :not_last }
+  none
+}
+
+fn Canyon.mule_to_deliver(self) -> Id? {
+  Id(try @walkers.find_where(mule => {
+    @is_at_stop(mule) and mule.role is :mail(stop) and @holdup(mule, stop) is none
+  }))
+}
+
+// Returns where a handler leaves the trail: the river for the carrier, and the rim for a climber.
+pub fn Canyon.home_of(self, handler: Id) -> Spot {
+  Spot { lane: :main, column: if handler == carrier { @trail.length - 1 } else { 0 } }
+}
+
+fn Canyon.is_home(self, handler: Id) -> Bool {
+  @walkers[handler].stands_on(@home_of(handler))
+    and @is_whole(handler)
+    and not @walkers.any(walker => walker.is_in(handler) and walker.role is :mail(_))
+}
+
+// The puzzle is solved when the mail is delivered and every string has gone home.
+pub fn Canyon.is_clear(self) -> Bool { @walkers.all(walker => walker.is_gone) }
 
 // Each walker in the string takes the place of the one ahead, and the first takes `to`.
 fn stepped(walkers: [Walker], handler: Id, way: Way, to: Spot) -> List<Walker> {
@@ -160,4 +212,21 @@ fn untied(walkers: [Walker], end: Id, way: Way, mule: Id) -> List<Walker> {
   parted[end].set_rope(way, none)
   parted[mule].set_rope(way.opposite(), none)
   parted
+}
+
+// The last mule stays at the stop with its mail.
+fn delivered(walkers: [Walker], mule: Id) -> List<Walker> {
+  var rest = copy walkers
+  if walkers[mule].uphill_rope is some(ahead) { rest[ahead].downhill_rope = none }
+  if walkers[mule].downhill_rope is some(ahead) { rest[ahead].uphill_rope = none }
+  rest[mule].is_gone = true
+  rest
+}
+
+fn sent_home(walkers: [Walker], handler: Id) -> List<Walker> {
+  walkers.map(walker => if walker.is_in(handler) {
+    Walker { ..walker, is_gone: true }
+  } else {
+    walker
+  })
 }

@@ -99,3 +99,47 @@ test "a string can't be tied to the side of another" {
   drive(edit canyon, carrier, ">>>1>^<")
   expect drive(edit canyon, carrier, "<") fails :mid_string
 }
+
+test "the last mule is left at its stop, and then the next is last" {
+  var canyon = sample([1, 0], [])
+  drive(edit canyon, carrier, ">>>>>")
+  expect canyon.is_waiting(0)
+  drive(edit canyon, carrier, ">")
+  expect sketch(canyon) == ". . . . . . . b-M ."
+  expect not canyon.is_waiting(0) and canyon.is_waiting(1) and not canyon.is_clear()
+  drive(edit canyon, carrier, ">")
+  expect canyon.is_clear()
+}
+
+test "a mule that isn't last passes its stop, and the carrier can't go home with mail" {
+  var canyon = sample([0, 1], [])
+  drive(edit canyon, carrier, ">>>>>")
+  expect canyon.is_at_stop(canyon.walkers[1]) and canyon.holdup(canyon.walkers[1], 0) == :not_last
+  drive(edit canyon, carrier, ">>")
+  expect sketch(canyon) == ". . . . . . . b-a-M"
+}
+
+test "untying the mules behind one doesn't get it delivered" {
+  var canyon = sample([0, 1], [])
+  drive(edit canyon, carrier, each(">>>>>2", ">>>>>21"))
+  expect canyon.is_waiting(0) and canyon.holdup(canyon.walkers[1], 0) == :not_whole
+}
+
+test "stops are served from the top down" {
+  trail = Trail { length: 10, ledges: [], stops: [4, 6] }
+  var canyon = Canyon.new(trail, Lineup { mail: [0, 1], climbers: [] })
+  drive(edit canyon, carrier, ">>>>>>")
+  expect canyon.is_at_stop(canyon.walkers[2])
+  expect canyon.is_waiting(1) and canyon.holdup(canyon.walkers[2], 1) == :earlier_stop
+}
+
+test "a climber goes home at the rim, but not without their mules" {
+  var canyon = sample([0], [1])
+  drive(edit canyon, carrier, ">>^>")
+  drive(edit canyon, 2, "<<<<<<<1<")
+  expect sketch(canyon) == "H . x . . . . . . ."
+  drive(edit canyon, 2, ">><")
+  expect not canyon.has_handler(2) and not canyon.is_clear()
+  drive(edit canyon, carrier, ">>>>")
+  expect canyon.is_clear()
+}
