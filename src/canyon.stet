@@ -45,6 +45,11 @@ pub fn Canyon.has_handler(self, id: Id) -> Bool {
   @walkers.get(id) is some(walker) and walker.role is :handler and not walker.is_gone
 }
 
+// Returns the handlers who are still on the trail.
+pub fn Canyon.handlers(self) -> List<Id> {
+  List.filled_by(@walkers.size, index => Id(index)).filter(id => @has_handler(id))
+}
+
 // Returns the walker who is farthest this way, in the string that `member` is in.
 fn Canyon.end_of(self, member: Id, way: Way) -> Id {
   var end = member
