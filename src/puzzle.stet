@@ -1,0 +1,29 @@
+// A trail that can be offered to a player, because it comes with its solution.
+import ./canyon { Canyon, Move }
+import ./score { Score }
+
+pub type Puzzle {
+  pub readonly start: Canyon,
+  pub readonly solution: List<Move>,
+  pub readonly par: Score,
+}
+  // Every trail offered has been solved, by the player's own rules, and par is that solution's
+  // score.
+  claim replay(@start, @solution) == some(@par)
+
+// Returns none unless the moves solve the trail. The solver's word isn't taken for it.
+pub fn Puzzle.checked(take start: Canyon, take solution: List<Move>) -> Puzzle? {
+  par = try replay(start, solution)
+  Puzzle { start, solution, par }
+}
+
+// Returns the score of these moves, if each is allowed and together they clear the canyon.
+fn replay(start: Canyon, moves: [Move]) -> Score? {
+  var canyon = copy start, score = Score {}
+  for move in moves {
+    action = canyon.play(move) catch _ { return none }
+    score = score.after(action)
+  }
+
+  if canyon.is_clear() { score } else { none }
+}
