@@ -140,6 +140,17 @@ pub fn Canyon.is_waiting(self, stop: u8) -> Bool {
   @walkers.any(walker => walker.role == :mail(stop) and not walker.is_gone)
 }
 
+// Returns the highest stop that's still waiting.
+pub fn Canyon.next_stop(self) -> u8? {
+  @walkers
+    .filter_map(walker => if not walker.is_gone and walker.role is :mail(stop) {
+      some(stop)
+    } else {
+      none
+    })
+    .min()
+}
+
 // Returns whether this is a mail mule that stands at its own stop.
 pub fn Canyon.is_at_stop(self, mule: Walker) -> Bool {
   mule.role is :mail(stop)
