@@ -55,12 +55,12 @@ fn can_share_trail(a: Ledge, b: Ledge) -> Bool {
   lower.first - upper.last > 2 and (upper.ramps is :uphill_end or lower.ramps is :downhill_end)
 }
 
-// Stops lie between the carrier and the river. No two are side by side, so that each delivery
-// takes a move of its own.
+// Stops lie well down the trail, so that the strings meet before the mail is all off. No two are
+// side by side, so that each delivery takes a move of its own.
 fn draw_stops(edit rng: Rng, level: Level) -> List<Column> {
+  highest = max(level.mail + 1, level.length - 2 * level.mail - 2)
   loop {
-    var stops =
-      List.filled_by(level.mail, _ => Column(rng.between(level.mail + 1, level.length - 2)))
+    var stops = List.filled_by(level.mail, _ => Column(rng.between(highest, level.length - 2)))
     stops.sort()
     if every i in 1..stops.size { stops[i] - stops[i - 1] >= 2 } { return stops }
   }
