@@ -1,10 +1,12 @@
 // What the screen shows, and what each key does.
 import extra/term_ui as ui
-import extra/tui { Key, Style }
+import extra/tui { Key, Run, Style }
 import ./app { App }
-import ./canyon { Command }
+import ./canyon { Command, Move }
 import ./game { Game }
+import ./party { party_of }
 import ./scene
+import ./wording
 
 table Arrow | key: Key | symbol: Str | command: Command {
   left      | :left    | "←"         | :walk(:uphill)
@@ -55,6 +57,31 @@ fn show_game(game: Game) {
     (edit frame) => scene.draw(edit frame, game.canyon, game.selected),
   )
   ui.spacer()
+  ui.text(wording.status(game), style: status_style(game))
+  if not game.canyon.is_clear() { ui.styled_text(choices(game)) }
+  ui.spacer()
+}
+
+fn status_style(game: Game) -> Style {
+  if game.notice is :refused(_) { return Style { color: :red } }
+  if game.notice is :delivered(_) | :went_home(_) { return Style { color: :green, bold: true } }
+  Style {}
+}
+
+// Lists what the selected handler can do from here, with the key for each.
+fn choices(game: Game) -> List<Run> {
+  (canyon, handler) = (game.canyon, game.selected)
+  var keys = Arrow.all.map(arrow => ("{arrow.symbol}", arrow.command))
+  for rope in 1..=canyon.mules_of(handler).size { keys.push(("{rope}", :untie(u8(rope)))) }
+
+  var runs: List<Run> = [Run { text: "{party_of(canyon, handler).handler}:", style: bold }]
+  for (key, command) in keys {
+    action = canyon.action_for(Move { handler, command }) catch _ { continue }
+    runs.push(Run { text: "  {key} ", style: bold })
+    runs.push(Run { text: wording.action_label(canyon, handler, action) })
+  }
+
+  runs
 }
 
 fn move_keys(edit game: Game) {

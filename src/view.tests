@@ -71,3 +71,24 @@ test "other trails and levels can be chosen" {
   screen = player.press("++-")
   expect screen.contains("Level 2") and screen.contains("Par")
 }
+
+test "it lists what each key would do, and explains a refusal" {
+  var player = Player.new(:meeting)
+  expect player.press("").contains("Mae:  → walk")
+  expect player.press(">").contains("Mae:  ← back  → walk")
+  expect player.press("").contains("1 untie A")
+  expect player.press("1").contains("Mae:  ← tie on A  → walk")
+  expect player.press("1").contains("This string has no rope with that number.")
+  expect player.press(" ").contains("Rosa:  ← walk")
+}
+
+test "the verdict compares the score with par" {
+  (detour, verdict) = each(
+    ("", "That's par"),
+    ("><1<", "Trail clear, 7 over par. It can be done in 13 steps and 0 knots."),
+  )
+  var player = Player.new(:meeting)
+  _ = player.press(detour)
+  for move in player.game().puzzle.solution { player.make(move) }
+  expect player.screen().contains(verdict)
+}

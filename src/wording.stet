@@ -1,0 +1,66 @@
+// What the game says to the player.
+import ./canyon { Action, Canyon }
+import ./game { Game }
+import ./party { Party, letter_of, party_of, stop_letter }
+import ./score { Score }
+import ./walker { Id }
+
+// Says in a word or two what a key would do.
+pub fn action_label(canyon: Canyon, handler: Id, action: Action) -> Text {
+  match action {
+    :step(end, _, to) => {
+      verb = if end != handler { "back" } else { "walk" }
+      if to.lane == canyon.walkers[end].spot.lane { return verb }
+      if to.lane is :main { "{verb} off ledge" } else { "{verb} onto ledge" }
+    }
+    :tie(_, _, mule) => "tie on {letter_of(canyon, mule)}"
+    :untie(_, _, mule) => "untie {letter_of(canyon, mule)}"
+  }
+}
+
+// Says what has just happened, or else what to do next.
+pub fn status(game: Game) -> Text {
+  if game.canyon.is_clear() { return verdict(game) }
+  notice = game.notice else return goal(game.canyon)
+  match notice {
+    :refused(refusal) => refusal.message
+    :delivered(stop) => "Delivered! Mule {stop_letter(stop)} stays at the stop for its oats."
+    :went_home(handler) => "{party_of(game.canyon, handler).handler} is through, and heads home."
+  }
+}
+
+fn goal(canyon: Canyon) -> Text {
+  if holdup(canyon) is some(reason) { return reason }
+  if canyon.next_stop() is some(stop) {
+    letter = stop_letter(stop)
+    return "Bring mule {letter} to stop {letter}, last in {Party.mail.handler}'s string. Climbers head for the rim."
+  }
+
+  "The mail is off. Take each handler to their end, with just their own mules."
+}
+
+// Explains why a mule that stands at its stop is still there.
+fn holdup(canyon: Canyon) -> Text? {
+  mule = try canyon.walkers.first_where(walker => canyon.is_at_stop(walker))
+  :mail(stop) = mule.role else panic("only a mail mule has a stop")
+  reason: Text = match try canyon.holdup(mule, stop) {
+    :earlier_stop => "the stops above it come first"
+    :not_whole => "{Party.mail.handler} must lead all of her mules, and no others"
+    :not_last => "mail only comes off the last mule"
+  }
+
+  "Mule {stop_letter(stop)} is at its stop, but {reason}."
+}
+
+fn verdict(game: Game) -> Text {
+  over = game.score.points() - game.puzzle.par.points()
+  if over == 0 {
+    return "Trail clear in {tally(game.score)}. That's par, and can't be beaten!"
+  }
+
+  "Trail clear, {over} over par. It can be done in {tally(game.puzzle.par)}."
+}
+
+fn tally(score: Score) -> Text {
+  "{score.steps.with_noun("step", "steps")} and {score.knots.with_noun("knot", "knots")}"
+}
