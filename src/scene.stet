@@ -41,9 +41,9 @@ const falling_slope = "\u{2572}"
 
 // The walker's letter goes in the middle row, in the column that `letter_at` gives.
 table Figure   | rows: [Str; 3]                 | letter_at: Int {
-  handler      | [" ▄█▄  ", " ▞█▚  ", " ▐ ▌  "] | 2
-  walking_down | ["    ▙▄", "▞████▘", " ▌▌▐▐ "] | 2
-  walking_up   | ["▄▟    ", "▝████▚", " ▌▌▐▐ "] | 3
+  handler      | ["▗▄█▄▖ ", " ▞█▚  ", " ▐ ▌  "] | 2
+  walking_down | ["   ▝▟▄", "▞████▘", " ▌▌▐▐ "] | 2
+  walking_up   | ["▄▙▘   ", "▝████▚", " ▌▌▐▐ "] | 3
   grazing_down | ["      ", "▞████▙", " ▌▌▐▐▝"] | 2
   grazing_up   | ["      ", "▟████▚", "▘▌▌▐▐ "] | 3
 }
@@ -103,6 +103,9 @@ fn draw_ledge(edit frame: Frame, trail: Trail, ledge: Ledge) {
   row = floor_row(ledge.lane)
   for column in ledge.first..=ledge.last {
     paint(edit frame, left_edge(frame, trail, column), row, "▜████▛", sand)
+    if column > ledge.first {
+      paint(edit frame, left_edge(frame, trail, column) - 2, row, "█▄█", sand)
+    }
   }
 
   (left, right) = (left_edge(frame, trail, ledge.first), left_edge(frame, trail, ledge.last + 1))

@@ -14,12 +14,12 @@ test "a string on a ramp has its ropes numbered, and a loose mule grazes" {
   drive(edit canyon, 3, "2")
   expect picture(canyon, carrier).lines()[..10] == [
     "                              ▼",
-    "                           1 ▄█▄",
+    "                           1▗▄█▄▖",
     "                           ╭ ▞M▚",
     "                           │ ▐ ▌",
-    "                           │▜████▛ ▜████▛",
+    "                           │▜█████▄█████▛",
     "                           │",
-    "                  ▙▄2    ▙▄│                      ▄█▄   ▄▟",
+    "                 ▝▟▄2   ▝▟▄│                     ▗▄█▄▖  ▄▙▘",
     "              ▞█A██▘─▞█B██▘╯                      ▞R▚  ─▝██r█▚ ▟██r█▚",
     "               ▌▌▐▐   ▌▌▐▐                        ▐ ▌    ▌▌▐▐  ▘▌▌▐▐",
     "◀ Rim ▄██████▄██████▄██████▄██████▄██████▄Stop A▄██████▄Stop B▄River▶",
