@@ -1,6 +1,7 @@
 import ./generator { generate }
-import ./helpers { command_for, sample, sketch }
-import ./solver
+import ./helpers { command_for, ledge, sample, sketch }
+import ./trail { Trail }
+import ./walker { Lineup }
 
 fn game_of(start: Canyon) -> Game {
   :solved(moves) = solver.solve(start, 100_000) else panic("the sample has a solution")
@@ -70,4 +71,37 @@ test "the score is what an onlooker would count, and undo takes back one move" (
       expect undone.canyon == before.canyon and undone.score == before.score
     }
   }
+}
+
+test "hints finish the trail from wherever the player has got to" {
+  (keys, points) = each(("", 15), ("1", 20), (">>> <", 15), ("><", 17))
+  var game = game_of(sample([0], [2]))
+  game.press(keys)
+  made = game.moves.size
+  for _ in 0..50 { game.hint() }
+  expect game.canyon.is_clear() and game.score.points() == points
+  expect game.hints == game.moves.size - made
+}
+
+test "a hint still counts after it's undone" {
+  var game = game_of(sample([0], [2]))
+  game.hint()
+  game.undo()
+  expect game.hints == 1 and game.score == Score {}
+}
+
+test "a hint says when there's no way through" {
+  // The mail is in the wrong order, and the climber who could have helped to sort it goes home.
+  trail = Trail { length: 10, ledges: [ledge(:wall, 3, 5, :uphill_end)], stops: [6, 8] }
+  var game = game_of(Canyon.new(trail, Lineup { mail: [0, 1], climbers: [0] }))
+  game.press("^>> <<<<<<<<<")
+  game.hint()
+  expect game.notice == :stuck
+}
+
+test "a hint that gives up changes nothing" {
+  var game = game_of(sample([1, 0], [2]))
+  game.press("21")
+  game.hint(max_positions: 10)
+  expect game.notice == :too_tangled and game.moves.size == 2 and game.hints == 0
 }

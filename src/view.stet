@@ -63,7 +63,7 @@ fn show_game(game: Game) {
 }
 
 fn status_style(game: Game) -> Style {
-  if game.notice is :refused(_) { return Style { color: :red } }
+  if game.notice is :refused(_) | :stuck | :too_tangled { return Style { color: :red } }
   if game.notice is :delivered(_) | :went_home(_) { return Style { color: :green, bold: true } }
   Style {}
 }
@@ -94,6 +94,7 @@ fn move_keys(edit game: Game) {
   }
 
   if ui.is_pressed(:tab, help: "switch") or ui.is_pressed(:char(' ')) { game.select_next() }
+  if ui.is_pressed(:char('h'), help: "hint") { game.hint() }
 }
 
 fn trail_keys(edit app: App) {

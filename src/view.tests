@@ -92,3 +92,8 @@ test "the verdict compares the score with par" {
   for move in player.game().puzzle.solution { player.make(move) }
   expect player.screen().contains(verdict)
 }
+
+test "h plays the next move, and the verdict owns up to it" {
+  var player = Player.new(:meeting)
+  expect player.press("h".repeat(20)).contains("Trail clear with 13 hints. That's par")
+}

@@ -26,6 +26,8 @@ pub fn status(game: Game) -> Text {
     :refused(refusal) => refusal.message
     :delivered(stop) => "Delivered! Mule {stop_letter(stop)} stays at the stop for its oats."
     :went_home(handler) => "{party_of(game.canyon, handler).handler} is through, and heads home."
+    :stuck => "There's no way through from here. Undo, or restart."
+    :too_tangled => "This is too tangled for a hint. Undo some moves, and ask again."
   }
 }
 
@@ -54,11 +56,9 @@ fn holdup(canyon: Canyon) -> Text? {
 
 fn verdict(game: Game) -> Text {
   over = game.score.points() - game.puzzle.par.points()
-  if over == 0 {
-    return "Trail clear in {tally(game.score)}. That's par, and can't be beaten!"
-  }
-
-  "Trail clear, {over} over par. It can be done in {tally(game.puzzle.par)}."
+  help: Text = if game.hints == 0 { "" } else { " with {game.hints.with_noun("hint", "hints")}" }
+  if over == 0 { return "Trail clear{help}. That's par, and can't be beaten!" }
+  "Trail clear{help}, {over} over par. It can be done in {tally(game.puzzle.par)}."
 }
 
 fn tally(score: Score) -> Text {
