@@ -4,7 +4,12 @@ import ./generator
 import ./level { Level }
 
 // `game` is none while the trail is being scouted, which can take a second or two.
-pub type App { pub readonly level: Level, pub readonly number: u32, pub game: Game? = none }
+pub type App {
+  pub readonly level: Level,
+  pub readonly number: u32,
+  pub game: Game? = none,
+  pub is_showing_rules: Bool = false,
+}
 
 pub fn App.new(level: Level, number: u32) -> App { App { level, number } }
 

@@ -15,6 +15,9 @@ table Arrow | key: Key | symbol: Str | command: Command {
   down      | :down    | "↓"         | :turn(:drop)
 }
 
+const min_columns = 80
+const min_rows = 22
+
 const bold = Style { bold: true }
 
 // Long enough for the screen to say why it's about to pause.
@@ -22,6 +25,16 @@ const scouting_delay = 20ms
 
 // This runs again after every key or timer, so change the state only inside a handler.
 pub fn show(edit app: App) {
+  ui.with_size((columns, rows) => {
+    if columns >= min_columns and rows >= min_rows { return show_app(edit app) }
+    ui.text(
+      "The canyon needs a window of {min_columns} by {min_rows}. Enlarge it, or press q to quit."
+    )
+    if ui.is_pressed(:char('q')) { ui.quit() }
+  })
+}
+
+fn show_app(edit app: App) {
   ui.row(() => {
     ui.label("Mules on the Narrow Trail", style: bold)
     ui.spacer()
@@ -40,8 +53,19 @@ pub fn show(edit app: App) {
   }
 
   trail_keys(edit app)
+  if ui.is_pressed(:char('?'), help: "rules") { app.is_showing_rules = true }
   if ui.is_pressed(:char('q'), help: "quit") { ui.quit() }
   ui.key_help()
+  if app.is_showing_rules { show_rules(edit app) }
+}
+
+fn show_rules(edit app: App) {
+  ui.dialog("rules", "Rules of the trail (Esc closes)", width: :fixed(78), () => {
+    ui.text(wording.rules())
+    for key in [Key.escape, :enter, :char(' '), :char('?'), :char('q')] {
+      if ui.is_pressed(key) { app.is_showing_rules = false }
+    }
+  })
 }
 
 fn show_game(game: Game) {
@@ -103,6 +127,6 @@ fn trail_keys(edit app: App) {
   }
 
   if ui.is_pressed(:char('n'), help: "new") { app.next_trail() }
-  if ui.is_pressed(:char('+')) or ui.is_pressed(:char('=')) { app.change_level(1) }
+  if ui.is_pressed(:char('+'), help: "harder") or ui.is_pressed(:char('=')) { app.change_level(1) }
   if ui.is_pressed(:char('-')) { app.change_level(-1) }
 }

@@ -97,3 +97,32 @@ test "h plays the next move, and the verdict owns up to it" {
   var player = Player.new(:meeting)
   expect player.press("h".repeat(20)).contains("Trail clear with 13 hints. That's par")
 }
+
+test "the rules fit the smallest window, and keys don't move anyone behind them" {
+  var player = Player.new(:meeting, (min_columns, min_rows))
+  screen = player.press("?")
+  expect wording.rules().lines().all(line => screen.contains(line))
+  expect player.press(">\x1b").contains("Steps 0")
+  expect not player.screen().contains("Rules of the trail")
+}
+
+test "a window that's too small says so, and the game waits" {
+  var player = Player.new(:meeting)
+  _ = player.press(">")
+  player.session.resize(each((79, 24), (80, 21)))
+  expect player.press(">").contains("Enlarge it")
+  player.session.resize((80, 22))
+  expect player.screen().contains("Steps 1") and player.screen().contains("q quit")
+}
+
+test "no keys or window size upset the view" (choices: List<u8>, columns: u8, rows: u8) {
+  var player = Player.new(:squeeze)
+  keys = "<<<>>>^v123\t\t\rurhn-?"
+  for choice in choices {
+    at = choice % keys.size
+    expect player.press(keys[at..at + 1]).contains("Mules on the Narrow Trail")
+  }
+
+  player.session.resize((columns, rows))
+  expect player.screen() succeeds
+}

@@ -2,7 +2,7 @@
 import ./canyon { Action, Canyon }
 import ./game { Game }
 import ./party { Party, letter_of, party_of, stop_letter }
-import ./score { Score }
+import ./score { Score, points_per_knot }
 import ./walker { Id }
 
 // Says in a word or two what a key would do.
@@ -63,4 +63,25 @@ fn verdict(game: Game) -> Text {
 
 fn tally(score: Score) -> Text {
   "{score.steps.with_noun("step", "steps")} and {score.knots.with_noun("knot", "knots")}"
+}
+
+pub fn rules() -> Text {
+  """
+    Mae takes the mail down to the river, and the others climb to the rim.
+    Each handler has to arrive leading their own mules, and no others.
+
+    Nobody can pass on the trail. A ledge is reached by its ramps.
+    Untied mules stay put until a handler, any handler, ties them on.
+
+    Stops are served in order. A mule is left at the stop with its letter
+    if it's last in Mae's string, and she leads just her mules, all of them.
+
+    A step costs 1 and a knot {points_per_knot}. Untying is free. Par is the best possible.
+
+    ← →   walk or back the string, or tie on a loose mule that's in the way
+    ↑ ↓   turn onto a ledge, from the foot of its ramp
+    1-9   untie the rope with that number
+    Tab   next handler    u  undo       n    new trail
+    h     hint            r  restart    + -  harder or easier level
+    """
 }
