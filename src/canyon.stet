@@ -1,11 +1,15 @@
 // Where everyone stands, and the moves that change it. Only this module can move anyone.
+import ./changes { delivered, sent_home, stepped, tied, untied }
+import ./soundness { is_sound }
 import ./trail { Lane, Spot, Trail, Way }
 import ./walker { Id, Lineup, Walker, carrier }
 
 pub type Canyon { pub readonly trail: Frozen<Trail>, pub readonly walkers: List<Walker> }
+  claim is_sound(@trail.value, @walkers)
 
 pub fn Canyon.new(take trail: Trail, lineup: Lineup) -> Canyon {
   walkers = lineup.walkers(trail.length)
+  if not is_sound(trail, walkers) { panic("the lineup fits on the trail") }
   Canyon { trail: Frozen.of(trail), walkers }
 }
 
@@ -50,10 +54,18 @@ pub fn Canyon.handlers(self) -> List<Id> {
   List.filled_by(@walkers.size, index => Id(index)).filter(id => @has_handler(id))
 }
 
-// Returns the walker who is farthest this way, in the string that `member` is in.
-fn Canyon.end_of(self, member: Id, way: Way) -> Id {
-  var end = member
-  while @walkers[end].rope(way) is some(next) { end = next }
+// Returns the walker who is farthest this way in a handler's string.
+fn Canyon.end_of(self, handler: Id, way: Way) -> Id {
+  proved require @has_handler(handler)
+  claim changes.is_end(@walkers, handler, way, result)
+
+  var end = handler
+  while @walkers[end].rope(way) is some(next) {
+    invariant end < @walkers.size and @walkers[end].is_in(handler)
+
+    end = next
+  }
+
   end
 }
 
@@ -74,8 +86,21 @@ pub fn Canyon.mules_of(self, handler: Id) -> List<Id> {
   mules
 }
 
+spec fn Canyon.allows(self, handler: Id, action: Action) -> Bool {
+  @has_handler(handler) and match action {
+    :step(end, way, to) =>
+      changes.can_step(@trail.value, @walkers, end, way, to) and @walkers[end].head == handler
+    :tie(end, way, mule) =>
+      changes.can_tie(@trail.value, @walkers, end, way, mule) and @walkers[end].head == handler
+    :untie(end, way, mule) =>
+      changes.can_untie(@walkers, end, way, mule) and @walkers[end].head == handler
+  }
+}
+
 // Works out what a move would do, without making it.
 pub fn Canyon.action_for(self, move: Move) -> Action {
+  claim if succeeds { @allows(move.handler, result) }
+
   if not @has_handler(move.handler) { fail Refusal.no_handler }
   match move.command {
     :walk(way) => {
@@ -110,23 +135,31 @@ fn Canyon.advance(self, end: Id, way: Way, to: Spot) -> Action {
 }
 
 fn Canyon.find_knot(self, handler: Id, rope: u8) -> Action? {
+  proved require @has_handler(handler)
+  claim if result is some(action) { @allows(handler, action) }
+
   if rope == 0 { return none }
   rear = @rear_of(handler)
   var end = handler
-  for _ in 1..rope { end = try @walkers[end].rope(rear) }
+  for _ in 1..rope {
+    invariant end < @walkers.size and @walkers[end].is_in(handler)
+
+    end = try @walkers[end].rope(rear)
+  }
+
   Action.untie(end, rear, try @walkers[end].rope(rear))
 }
 
 pub fn Canyon.play(edit self, move: Move) -> Action {
   action = @action_for(move)
   @walkers = match action {
-    :step(_, way, to) => stepped(@walkers, move.handler, way, to)
-    :tie(end, way, mule) => tied(@walkers, end, way, mule)
-    :untie(end, way, mule) => untied(@walkers, end, way, mule)
+    :step(end, way, to) => stepped(@trail.value, @walkers, end, way, to)
+    :tie(end, way, mule) => tied(@trail.value, @walkers, end, way, mule)
+    :untie(end, way, mule) => untied(@trail.value, @walkers, end, way, mule)
   }
 
-  if @mule_to_deliver() is some(mule) { @walkers = delivered(@walkers, mule) }
-  if @is_home(move.handler) { @walkers = sent_home(@walkers, move.handler) }
+  if @mule_to_deliver() is some(mule) { @walkers = delivered(@trail.value, @walkers, mule) }
+  if @is_home(move.handler) { @walkers = sent_home(@trail.value, @walkers, move.handler) }
   action
 }
 
@@ -172,6 +205,8 @@ pub fn Canyon.holdup(self, mule: Walker, stop: u8) -> Holdup? {
 }
 
 fn Canyon.mule_to_deliver(self) -> Id? {
+  claim if result is some(mule) { changes.can_leave(@walkers, mule) }
+
   Id(try @walkers.find_where(mule => {
     @is_at_stop(mule) and mule.role is :mail(stop) and @holdup(mule, stop) is none
   }))
@@ -190,59 +225,3 @@ fn Canyon.is_home(self, handler: Id) -> Bool {
 
 // The puzzle is solved when the mail is delivered and every string has gone home.
 pub fn Canyon.is_clear(self) -> Bool { @walkers.all(walker => walker.is_gone) }
-
-// Each walker in the string takes the place of the one ahead, and the first takes `to`.
-fn stepped(walkers: [Walker], handler: Id, way: Way, to: Spot) -> List<Walker> {
-  walkers.map(walker => {
-    if not walker.is_in(handler) { return walker }
-    Walker {
-      ..walker,
-      spot: if walker.rope(way) is some(ahead) { walkers[ahead].spot } else { to },
-    }
-  })
-}
-
-// The mule, and any that are roped to it, join the string.
-fn tied(walkers: [Walker], end: Id, way: Way, mule: Id) -> List<Walker> {
-  var joined = walkers.map(walker => {
-    if walker.is_in(walkers[mule].head) {
-      Walker { ..walker, head: walkers[end].head }
-    } else {
-      walker
-    }
-  })
-
-  joined[end].set_rope(way, mule)
-  joined[mule].set_rope(way.opposite(), end)
-  joined
-}
-
-// The mule, and any behind it, stay roped together as a string with no handler.
-fn untied(walkers: [Walker], end: Id, way: Way, mule: Id) -> List<Walker> {
-  kept = walkers[end]
-  var parted = walkers.map(walker => {
-    is_left = walker.is_in(kept.head) and way.leads(kept.spot.column, walker.spot.column)
-    if is_left { Walker { ..walker, head: mule } } else { walker }
-  })
-
-  parted[end].set_rope(way, none)
-  parted[mule].set_rope(way.opposite(), none)
-  parted
-}
-
-// The last mule stays at the stop with its mail.
-fn delivered(walkers: [Walker], mule: Id) -> List<Walker> {
-  var rest = copy walkers
-  if walkers[mule].uphill_rope is some(ahead) { rest[ahead].downhill_rope = none }
-  if walkers[mule].downhill_rope is some(ahead) { rest[ahead].uphill_rope = none }
-  rest[mule].is_gone = true
-  rest
-}
-
-fn sent_home(walkers: [Walker], handler: Id) -> List<Walker> {
-  walkers.map(walker => if walker.is_in(handler) {
-    Walker { ..walker, is_gone: true }
-  } else {
-    walker
-  })
-}
