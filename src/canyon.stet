@@ -1,11 +1,27 @@
 // Where everyone stands, and the moves that change it. Only this module can move anyone.
 import ./changes { delivered, sent_home, stepped, tied, untied }
+import ./rules
 import ./soundness { is_sound }
-import ./trail { Lane, Spot, Trail, Way }
+import ./trail { Lane, Ledge, Spot, Trail, Way }
 import ./walker { Id, Lineup, Walker, carrier }
 
 pub type Canyon { pub readonly trail: Frozen<Trail>, pub readonly walkers: List<Walker> }
   claim is_sound(@trail.value, @walkers)
+
+pub proof fn no_ledge_is_overfull(canyon: Canyon, ledge: Ledge) {
+  claim canyon.walkers.count(walker => rules.is_on_ledge(walker, ledge))
+    <= ledge.last - ledge.first + 1
+
+  // Nor can anyone spill over the end of a ledge.
+  claim every walker in canyon.walkers {
+    walker.is_gone
+      or walker.spot.lane is :main
+      or any under in canyon.trail.ledges { rules.is_on_ledge(walker, under) }
+  }
+
+  parked = canyon.walkers.filter(walker => rules.is_on_ledge(walker, ledge))
+  pigeonhole_in_range(parked, walker => Int(walker.spot.column), ledge.first, ledge.last + 1)
+}
 
 pub fn Canyon.new(take trail: Trail, lineup: Lineup) -> Canyon {
   walkers = lineup.walkers(trail.length)
@@ -151,16 +167,44 @@ fn Canyon.find_knot(self, handler: Id, rope: u8) -> Action? {
 }
 
 pub fn Canyon.play(edit self, move: Move) -> Action {
+  claim if fails { self == old self }
+  claim @trail == old @trail
+  claim rules.nobody_is_replaced(old @walkers, @walkers)
+  claim rules.nobody_passes(old @walkers, @walkers)
+  claim rules.only_the_led_move(@trail.value, old @walkers, @walkers, move.handler)
+  claim rules.only_the_last_is_delivered(@trail.value, old @walkers, @walkers)
+  claim rules.others_leave_by_their_end(@trail.value, old @walkers, @walkers)
+
   action = @action_for(move)
+  @carry_out(move.handler, action)
+  @settle(move.handler)
+  action
+}
+
+fn Canyon.carry_out(edit self, handler: Id, action: Action) {
+  proved require @allows(handler, action)
+  claim @trail == old @trail
+  claim changes.nobody_leaves(old @walkers, @walkers)
+  claim rules.only_the_led_move(@trail.value, old @walkers, @walkers, handler)
+  claim rules.nobody_passes(old @walkers, @walkers)
+
   @walkers = match action {
     :step(end, way, to) => stepped(@trail.value, @walkers, end, way, to)
     :tie(end, way, mule) => tied(@trail.value, @walkers, end, way, mule)
     :untie(end, way, mule) => untied(@trail.value, @walkers, end, way, mule)
   }
+}
+
+// Takes off the trail whoever a move has brought to where they were going.
+fn Canyon.settle(edit self, handler: Id) {
+  proved require @has_handler(handler)
+  claim @trail == old @trail
+  claim changes.nobody_moves(old @walkers, @walkers)
+  claim rules.only_the_last_is_delivered(@trail.value, old @walkers, @walkers)
+  claim rules.others_leave_by_their_end(@trail.value, old @walkers, @walkers)
 
   if @mule_to_deliver() is some(mule) { @walkers = delivered(@trail.value, @walkers, mule) }
-  if @is_home(move.handler) { @walkers = sent_home(@trail.value, @walkers, move.handler) }
-  action
+  if @is_home(handler) { @walkers = sent_home(@trail.value, @walkers, handler) }
 }
 
 // Returns whether a handler leads all of their own mules that are left, and nobody else's.
@@ -206,6 +250,9 @@ pub fn Canyon.holdup(self, mule: Walker, stop: u8) -> Holdup? {
 
 fn Canyon.mule_to_deliver(self) -> Id? {
   claim if result is some(mule) { changes.can_leave(@walkers, mule) }
+  claim if result is some(mule) {
+    @is_at_stop(@walkers[mule]) and rules.is_last(@walkers, @walkers, @walkers[mule])
+  }
 
   Id(try @walkers.find_where(mule => {
     @is_at_stop(mule) and mule.role is :mail(stop) and @holdup(mule, stop) is none

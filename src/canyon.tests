@@ -1,5 +1,7 @@
-import ./helpers { drive, sample, sketch }
-import ./walker { carrier }
+import ./helpers { command_for, drive, sample, sketch }
+import ./trail { Ramps }
+
+fn gone_count(canyon: Canyon) -> Int { canyon.walkers.count(walker => walker.is_gone) }
 
 test "the strings start at the two ends, facing each other" {
   expect sketch(sample([1, 0], [2])) == "a-b-M . . . . H-x-x"
@@ -142,4 +144,21 @@ test "a climber goes home at the rim, but not without their mules" {
   expect not canyon.has_handler(2) and not canyon.is_clear()
   drive(edit canyon, carrier, ">>>>")
   expect canyon.is_clear()
+}
+
+test "a step can always be walked back, unless it took someone off the trail" (choices: List<u8>) {
+  keys = "<<<>>>^^12"
+  var canyon = sample([1, 0], [1], each(Ramps.all))
+  for choice in choices {
+    (before, handler) = (copy canyon, Id(if choice % 2 == 0 { 0 } else { 3 }))
+    command = command_for(Char(keys[choice / 2 % keys.size]))
+    action = canyon.play(Move { handler, command }) catch _ { continue }
+    if action is :step(_, _, _) and gone_count(canyon) == gone_count(before) {
+      expect "<>^".char_list().any(key => {
+        var back = copy canyon
+        _ = back.play(Move { handler, command: command_for(key) }) catch _ { return false }
+        back == before
+      })
+    }
+  }
 }

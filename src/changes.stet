@@ -1,5 +1,6 @@
 // The five ways in which a position changes. Each says when it's safe, and Canyon has to prove
 // that.
+import ./rules
 import ./soundness { is_sound }
 import ./trail { Spot, Trail, Way }
 import ./walker { Id, Walker }
@@ -16,6 +17,8 @@ pub spec fn is_next(trail: Trail, from: Spot, way: Way, to: Spot) -> Bool {
 pub spec fn can_step(trail: Trail, walkers: [Walker], end: Id, way: Way, to: Spot) -> Bool {
   end < walkers.size
     and is_end(walkers, walkers[end].head, way, end)
+    and walkers[end].head < walkers.size
+    and walkers[walkers[end].head].role is :handler
     and is_next(trail, walkers[end].spot, way, to)
     and every walker in walkers { not walker.stands_on(to) }
 }
@@ -47,10 +50,27 @@ pub spec fn can_leave(walkers: [Walker], mule: Id) -> Bool {
     and (walkers[mule].uphill_rope is none or walkers[mule].downhill_rope is none)
 }
 
+pub spec fn nobody_leaves(before: [Walker], after: [Walker]) -> Bool {
+  after.size == before.size and every i in 0..before.size {
+    after[i].role == before[i].role
+      and after[i].owner == before[i].owner
+      and after[i].is_gone == before[i].is_gone
+  }
+}
+
+// Some may leave, but nobody takes a step or changes strings.
+pub spec fn nobody_moves(before: [Walker], after: [Walker]) -> Bool {
+  rules.nobody_is_replaced(before, after) and every i in 0..before.size {
+    after[i].spot == before[i].spot and after[i].head == before[i].head
+  }
+}
+
 // Each walker in the string takes the place of the one ahead, and the first takes `to`.
 pub fn stepped(trail: Trail, walkers: [Walker], end: Id, way: Way, to: Spot) -> List<Walker> {
   proved require is_sound(trail, walkers), can_step(trail, walkers, end, way, to)
   claim is_sound(trail, result)
+  claim nobody_leaves(walkers, result)
+  claim rules.only_the_led_move(trail, walkers, result, walkers[end].head)
 
   walkers.map(walker => {
     if not walker.is_in(walkers[end].head) { return walker }
@@ -65,6 +85,8 @@ pub fn stepped(trail: Trail, walkers: [Walker], end: Id, way: Way, to: Spot) -> 
 pub fn tied(trail: Trail, walkers: [Walker], end: Id, way: Way, mule: Id) -> List<Walker> {
   proved require is_sound(trail, walkers), can_tie(trail, walkers, end, way, mule)
   claim is_sound(trail, result)
+  claim nobody_leaves(walkers, result)
+  claim every i in 0..walkers.size { result[i].spot == walkers[i].spot }
 
   var joined = walkers.map(walker => {
     if walker.is_in(walkers[mule].head) {
@@ -83,6 +105,8 @@ pub fn tied(trail: Trail, walkers: [Walker], end: Id, way: Way, mule: Id) -> Lis
 pub fn untied(trail: Trail, walkers: [Walker], end: Id, way: Way, mule: Id) -> List<Walker> {
   proved require is_sound(trail, walkers), can_untie(walkers, end, way, mule)
   claim is_sound(trail, result)
+  claim nobody_leaves(walkers, result)
+  claim every i in 0..walkers.size { result[i].spot == walkers[i].spot }
 
   kept = walkers[end]
   var parted = walkers.map(walker => {
@@ -99,6 +123,8 @@ pub fn untied(trail: Trail, walkers: [Walker], end: Id, way: Way, mule: Id) -> L
 pub fn delivered(trail: Trail, walkers: [Walker], mule: Id) -> List<Walker> {
   proved require is_sound(trail, walkers), can_leave(walkers, mule)
   claim is_sound(trail, result)
+  claim nobody_moves(walkers, result)
+  claim every i in 0..walkers.size { result[i].is_gone == (walkers[i].is_gone or i == mule) }
 
   var rest = copy walkers
   if walkers[mule].uphill_rope is some(ahead) { rest[ahead].downhill_rope = none }
@@ -110,6 +136,10 @@ pub fn delivered(trail: Trail, walkers: [Walker], mule: Id) -> List<Walker> {
 pub fn sent_home(trail: Trail, walkers: [Walker], handler: Id) -> List<Walker> {
   proved require is_sound(trail, walkers)
   claim is_sound(trail, result)
+  claim nobody_moves(walkers, result)
+  claim every i in 0..walkers.size {
+    result[i].is_gone == (walkers[i].is_gone or walkers[i].head == handler)
+  }
 
   walkers.map(walker => if walker.is_in(handler) {
     Walker { ..walker, is_gone: true }
