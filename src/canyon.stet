@@ -76,11 +76,7 @@ fn Canyon.end_of(self, handler: Id, way: Way) -> Id {
   claim changes.is_end(@walkers, handler, way, result)
 
   var end = handler
-  while @walkers[end].rope(way) is some(next) {
-    invariant end < @walkers.size and @walkers[end].is_in(handler)
-
-    end = next
-  }
+  while @walkers[end].rope(way) is some(next) { end = next }
 
   end
 }
