@@ -50,7 +50,7 @@ pub type Action =
 pub table Refusal | message: Str {
   no_handler      | "Mules don't move without a handler."
   no_ground       | "There's no more ground that way."
-  no_ramp         | "To take a ledge, bring an end of the string to the foot of its ramp."
+  no_ramp         | "Turn onto a ledge from the foot of its ramp. To leave one, walk with ← or →."
   blocked         | "Someone is in the way, and there's no room to pass."
   hands_full      | "A handler leads one string. Back its tail up to that mule to tie it on."
   mid_string      | "Loose mules can only be tied on by the end of their string."

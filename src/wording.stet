@@ -33,6 +33,12 @@ pub fn status(game: Game) -> Text {
 
 fn goal(canyon: Canyon) -> Text {
   if holdup(canyon) is some(reason) { return reason }
+  for id in canyon.handlers() {
+    if canyon.walkers[id].spot == canyon.home_of(id) and not canyon.is_whole(id) {
+      return "{party_of(canyon, id).handler} will only leave with all of their own mules, and no others."
+    }
+  }
+
   if canyon.next_stop() is some(stop) {
     letter = stop_letter(stop)
     return "Bring mule {letter} to stop {letter}, last in {Party.mail.handler}'s string. Climbers head for the rim."

@@ -18,3 +18,7 @@ test "it says why a mule at its stop isn't delivered" {
     == "Mule A is at its stop, but mail only comes off the last mule."
   expect goal_after([0, 1], ">>>>>2").ends_with("Mae must lead all of her mules, and no others.")
 }
+
+test "it says why a handler at their end doesn't leave" {
+  expect goal_after([0], "1>>>>>>>>").starts_with("Mae will only leave with")
+}
