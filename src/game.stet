@@ -8,8 +8,8 @@ import ./walker { Id, carrier }
 // What there is to tell the player about their last key.
 pub type Notice = refused(Refusal) | delivered(stop: u8) | went_home(Id) | stuck | too_tangled
 
-// Searching this many for a hint takes two or three seconds.
-const max_hint_positions = 1_000_000
+// Searching this many for a hint takes about a second.
+const max_hint_positions = 400_000
 
 pub type Game {
   pub readonly puzzle: Puzzle,
