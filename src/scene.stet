@@ -72,6 +72,14 @@ pub fn draw(edit frame: Frame, canyon: Canyon, selected: Id) {
   if canyon.has_handler(selected) { draw_selection(edit frame, canyon, selected) }
 }
 
+pub fn draw_banner(edit frame: Frame, text: Str) {
+  size = text.char_count() + 6
+  left = (frame.columns - size) / 2
+  paint(edit frame, left, 0, "▄".repeat(size), hemp)
+  paint_sign(edit frame, left, 1, "   {text}   ", hemp)
+  paint(edit frame, left, 2, "▀".repeat(size), hemp)
+}
+
 fn draw_backdrop(edit frame: Frame) {
   for row in 0..height { paint(edit frame, 0, row, " ".repeat(frame.columns), rock) }
   paint(edit frame, 0, height - 1, "~≈~~ ".repeat(frame.columns.ceil_div(5)), water)

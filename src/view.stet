@@ -60,7 +60,7 @@ fn show_app(edit app: App) {
 }
 
 fn show_rules(edit app: App) {
-  ui.dialog("rules", "Rules of the trail (Esc closes)", width: :fixed(78), () => {
+  ui.dialog("rules", "Rules of the trail (Esc closes)", width: :fixed(min_columns), () => {
     ui.text(wording.rules())
     for key in [Key.escape, :enter, :char(' '), :char('?'), :char('q')] {
       if ui.is_pressed(key) { app.is_showing_rules = false }
@@ -76,10 +76,11 @@ fn show_game(game: Game) {
     ui.label("Par {game.puzzle.par.points()}")
   })
 
-  ui.canvas(
-    height: :fixed(scene.height),
-    (edit frame) => scene.draw(edit frame, game.canyon, game.selected),
-  )
+  ui.canvas(height: :fixed(scene.height), (edit frame) => {
+    scene.draw(edit frame, game.canyon, game.selected)
+    if game.canyon.is_clear() { scene.draw_banner(edit frame, wording.banner(game)) }
+  })
+
   ui.spacer()
   ui.text(wording.status(game), style: status_style(game))
   if not game.canyon.is_clear() { ui.styled_text(choices(game)) }

@@ -83,14 +83,14 @@ test "it lists what each key would do, and explains a refusal" {
 }
 
 test "the verdict compares the score with par" {
-  (detour, verdict) = each(
-    ("", "That's par"),
-    ("><1<", "Trail clear, 7 over par. It can be done in 13 steps and 0 knots."),
+  (detour, verdict, stars) = each(
+    ("", "That's par", "★ ★ ★"),
+    ("><1<", "Trail clear, 7 over par. It can be done in 13 steps and 0 knots.", "★ ☆ ☆"),
   )
   var player = Player.new(:meeting)
   _ = player.press(detour)
   for move in player.game().puzzle.solution { player.make(move) }
-  expect player.screen().contains(verdict)
+  expect player.screen().contains(verdict) and player.screen().contains(stars)
 }
 
 test "h plays the next move, and the verdict owns up to it" {

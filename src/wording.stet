@@ -2,7 +2,7 @@
 import ./canyon { Action, Canyon }
 import ./game { Game }
 import ./party { Party, letter_of, party_of, stop_letter }
-import ./score { Score, points_per_knot }
+import ./score { Score, max_stars, points_per_knot }
 import ./walker { Id }
 
 // Says in a word or two what a key would do.
@@ -58,6 +58,11 @@ fn holdup(canyon: Canyon) -> Text? {
   }
 
   "Mule {stop_letter(stop)} is at its stop, but {reason}."
+}
+
+pub fn banner(game: Game) -> Text {
+  stars = game.score.stars(game.puzzle.par)
+  "The mail got through! {" ★".repeat(stars)}{" ☆".repeat(max_stars - stars)}"
 }
 
 fn verdict(game: Game) -> Text {
