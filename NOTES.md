@@ -12,3 +12,15 @@
 4. A delivery happens only when the right mule is last in its string.
 5. Every trail offered has been solved.
 6. My score counts the steps that I took and the knots that I retied, and nothing else.
+
+## Other rules that a player would notice
+- A handler takes up a spot like a mule, on a ledge too, and can't squeeze past anyone.
+- A step costs one point however long the string is, forward or backward.
+- Untied mules stay roped to each other. Any handler can tie on any loose mules, by either end of their string.
+- A handler is always at one end of their string, so mules are tied on at its tail, and two handlers never share one.
+- Deliveries and going home happen by themselves, and are free. That can leave the others stuck, which a hint will say.
+- Undo gives back a move's cost. Hints cost no points, but the verdict counts them, even after an undo or a restart.
+- A hint gives up on a position that would take more than about a second to solve, and says so.
+- Par earns three stars, up to half as much again earns two, and any other finish earns one.
+- A level and a trail number always give the same trail. Finding one can take a few seconds at the top levels.
+- Changing the trail or the level drops the attempt without asking.
