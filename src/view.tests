@@ -116,6 +116,7 @@ test "a window that's too small says so, and the game waits" {
 }
 
 test "no keys or window size upset the view" (choices: List<u8>, columns: u8, rows: u8) {
+  set_time_limit(120s)
   var player = Player.new(:squeeze)
   keys = "<<<>>>^v123\t\t\rurhn-?"
   for choice in choices {
