@@ -19,6 +19,11 @@ pub proof fn no_ledge_is_overfull(canyon: Canyon, ledge: Ledge) {
       or any under in canyon.trail.ledges { rules.is_on_ledge(walker, under) }
   }
 
+  // Or stand beyond the rim or the river.
+  claim every walker in canyon.walkers {
+    walker.is_gone or 0 <= walker.spot.column < canyon.trail.length
+  }
+
   parked = canyon.walkers.filter(walker => rules.is_on_ledge(walker, ledge))
   pigeonhole_in_range(parked, walker => Int(walker.spot.column), ledge.first, ledge.last + 1)
 }

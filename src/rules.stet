@@ -1,7 +1,40 @@
 // The rules of the trail, as claims about everyone before and after one move. They're written from
 // the spec's words and don't call the code that makes a move, so that one slip can't change both.
-import ./trail { Ledge, Trail }
+// That goes for small helpers too, such as `Trail.links`: read only the fields of a type here.
+import ./trail { Ledge, Spot, Trail }
 import ./walker { Id, Walker, carrier }
+
+spec fn covers(ledge: Ledge, spot: Spot) -> Bool {
+  spot.lane == ledge.lane and ledge.first <= spot.column <= ledge.last
+}
+
+pub spec fn is_ground(trail: Trail, spot: Spot) -> Bool {
+  0 <= spot.column < trail.length
+    and (spot.lane is :main or any ledge in trail.ledges { covers(ledge, spot) })
+}
+
+// A ramp runs from the trail, just beyond an end of the ledge that has one, to the spot at that
+// end.
+spec fn is_ramp(ledge: Ledge, foot: Spot, top: Spot) -> Bool {
+  at_uphill_end = top.column == ledge.first and foot.column == ledge.first - 1
+  at_downhill_end = top.column == ledge.last and foot.column == ledge.last + 1
+  foot.lane is :main and top.lane == ledge.lane and match ledge.ramps {
+    :uphill_end => at_uphill_end
+    :downhill_end => at_downhill_end
+    :both_ends => at_uphill_end or at_downhill_end
+  }
+}
+
+// A step goes to the next spot in its lane, or up or down a ramp.
+pub spec fn is_step(trail: Trail, from: Spot, to: Spot) -> Bool {
+  is_ground(trail, from)
+    and is_ground(trail, to)
+    and if from.lane == to.lane {
+      to.column == from.column - 1 or to.column == from.column + 1
+    } else {
+      any ledge in trail.ledges { is_ramp(ledge, from, to) or is_ramp(ledge, to, from) }
+    }
+}
 
 pub spec fn nobody_is_replaced(before: [Walker], after: [Walker]) -> Bool {
   after.size == before.size and every i in 0..before.size {
@@ -40,7 +73,7 @@ pub spec fn only_the_led_move(
         and before[handler].role is :handler
         and not before[handler].is_gone
         and before[i].head == handler
-        and trail.links(before[i].spot, after[i].spot)
+        and is_step(trail, before[i].spot, after[i].spot)
         and (after[i].spot.column - before[i].spot.column).abs() == 1
         and after[i].spot.column - before[i].spot.column
           == after[handler].spot.column - before[handler].spot.column
@@ -85,7 +118,5 @@ pub spec fn others_leave_by_their_end(trail: Trail, before: [Walker], after: [Wa
 }
 
 pub spec fn is_on_ledge(walker: Walker, ledge: Ledge) -> Bool {
-  not walker.is_gone
-    and walker.spot.lane == ledge.lane
-    and ledge.first <= walker.spot.column <= ledge.last
+  not walker.is_gone and covers(ledge, walker.spot)
 }

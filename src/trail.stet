@@ -1,4 +1,5 @@
 // The ground: a trail that is one mule wide, the ledges beside it and the mail stops along it.
+import ./rules
 
 // Columns count from the rim, on the left of the screen, down to the river.
 pub type Column = i8
@@ -44,11 +45,15 @@ fn Ledge.has_ramp(self, top: Spot, foot: Spot) -> Bool {
 pub data Trail { length: Column, ledges: List<Ledge>, stops: List<Column> }
 
 pub fn Trail.has_ground(self, spot: Spot) -> Bool {
+  claim result == rules.is_ground(self, spot)
+
   0 <= spot.column < @length and (spot.lane == :main or @ledges.any(ledge => ledge.has(spot)))
 }
 
 // Returns whether one step leads from one spot to the other.
 pub fn Trail.links(self, from: Spot, to: Spot) -> Bool {
+  claim result == rules.is_step(self, from, to)
+
   (Int(from.column) - to.column).abs() == 1
     and @has_ground(from)
     and @has_ground(to)
