@@ -173,6 +173,10 @@ pub fn Canyon.play(edit self, move: Move) -> Action {
   claim rules.nobody_is_replaced(old @walkers, @walkers)
   claim rules.nobody_passes(old @walkers, @walkers)
   claim rules.only_the_led_move(@trail.value, old @walkers, @walkers, move.handler)
+  claim if succeeds {
+    rules.is_what_happened(@trail.value, old @walkers, @walkers, move.handler, result)
+  }
+
   claim rules.only_the_last_is_delivered(@trail.value, old @walkers, @walkers)
   claim rules.others_leave_by_their_end(@trail.value, old @walkers, @walkers)
 
@@ -187,6 +191,7 @@ fn Canyon.carry_out(edit self, handler: Id, action: Action) {
   claim @trail == old @trail
   claim changes.nobody_leaves(old @walkers, @walkers)
   claim rules.only_the_led_move(@trail.value, old @walkers, @walkers, handler)
+  claim rules.is_what_happened(@trail.value, old @walkers, @walkers, handler, action)
   claim rules.nobody_passes(old @walkers, @walkers)
 
   @walkers = match action {

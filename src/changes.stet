@@ -61,7 +61,10 @@ pub spec fn nobody_leaves(before: [Walker], after: [Walker]) -> Bool {
 // Some may leave, but nobody takes a step or changes strings.
 pub spec fn nobody_moves(before: [Walker], after: [Walker]) -> Bool {
   rules.nobody_is_replaced(before, after) and every i in 0..before.size {
-    after[i].spot == before[i].spot and after[i].head == before[i].head
+    after[i].spot == before[i].spot
+      and after[i].head == before[i].head
+      and rules.is_rope(after, after[i].uphill_rope, before[i].uphill_rope)
+      and rules.is_rope(after, after[i].downhill_rope, before[i].downhill_rope)
   }
 }
 
@@ -71,6 +74,7 @@ pub fn stepped(trail: Trail, walkers: [Walker], end: Id, way: Way, to: Spot) -> 
   claim is_sound(trail, result)
   claim nobody_leaves(walkers, result)
   claim rules.only_the_led_move(trail, walkers, result, walkers[end].head)
+  claim rules.is_what_happened(trail, walkers, result, walkers[end].head, :step(end, way, to))
 
   walkers.map(walker => {
     if not walker.is_in(walkers[end].head) { return walker }
@@ -86,7 +90,7 @@ pub fn tied(trail: Trail, walkers: [Walker], end: Id, way: Way, mule: Id) -> Lis
   proved require is_sound(trail, walkers), can_tie(trail, walkers, end, way, mule)
   claim is_sound(trail, result)
   claim nobody_leaves(walkers, result)
-  claim every i in 0..walkers.size { result[i].spot == walkers[i].spot }
+  claim rules.is_what_happened(trail, walkers, result, walkers[end].head, :tie(end, way, mule))
 
   var joined = walkers.map(walker => {
     if walker.is_in(walkers[mule].head) {
@@ -106,7 +110,7 @@ pub fn untied(trail: Trail, walkers: [Walker], end: Id, way: Way, mule: Id) -> L
   proved require is_sound(trail, walkers), can_untie(walkers, end, way, mule)
   claim is_sound(trail, result)
   claim nobody_leaves(walkers, result)
-  claim every i in 0..walkers.size { result[i].spot == walkers[i].spot }
+  claim rules.is_what_happened(trail, walkers, result, walkers[end].head, :untie(end, way, mule))
 
   kept = walkers[end]
   var parted = walkers.map(walker => {

@@ -1,7 +1,8 @@
 // The rules of the trail, as claims about everyone before and after one move. They're written from
 // the spec's words and don't call the code that makes a move, so that one slip can't change both.
 // That goes for small helpers too, such as `Trail.links`: read only the fields of a type here.
-import ./trail { Ledge, Spot, Trail }
+import ./canyon { Action }
+import ./trail { Ledge, Spot, Trail, Way }
 import ./walker { Id, Walker, carrier }
 
 spec fn covers(ledge: Ledge, spot: Spot) -> Bool {
@@ -34,6 +35,30 @@ pub spec fn is_step(trail: Trail, from: Spot, to: Spot) -> Bool {
     } else {
       any ledge in trail.ledges { is_ramp(ledge, from, to) or is_ramp(ledge, to, from) }
     }
+}
+
+spec fn is_step_toward(trail: Trail, from: Spot, way: Way, to: Spot) -> Bool {
+  is_step(trail, from, to) and (to.column < from.column) == (way is :uphill)
+}
+
+spec fn is_in_string(walker: Walker, head: Id) -> Bool {
+  not walker.is_gone and walker.head == head
+}
+
+spec fn rope_ahead(walker: Walker, way: Way) -> Id? {
+  if way is :uphill { walker.uphill_rope } else { walker.downhill_rope }
+}
+
+spec fn rope_behind(walker: Walker, way: Way) -> Id? {
+  if way is :uphill { walker.downhill_rope } else { walker.uphill_rope }
+}
+
+spec fn is_beyond(walker: Walker, way: Way, other: Walker) -> Bool {
+  if way is :uphill {
+    walker.spot.column < other.spot.column
+  } else {
+    walker.spot.column > other.spot.column
+  }
 }
 
 pub spec fn nobody_is_replaced(before: [Walker], after: [Walker]) -> Bool {
@@ -78,6 +103,110 @@ pub spec fn only_the_led_move(
         and after[i].spot.column - before[i].spot.column
           == after[handler].spot.column - before[handler].spot.column
     }
+  }
+}
+
+// The action is all that happened to anyone's spot, string or ropes, apart from who left.
+pub spec fn is_what_happened(
+  trail: Trail,
+  before: [Walker],
+  after: [Walker],
+  handler: Id,
+  action: Action,
+) -> Bool {
+  after.size == before.size and match action {
+    :step(end, way, to) => end < before.size
+      and is_in_string(before[end], handler)
+      and only_steps(trail, before, after, end, way, to)
+    :tie(end, way, mule) => end < before.size
+      and mule < before.size
+      and is_in_string(before[end], handler)
+      and only_ties(trail, before, after, end, way, mule)
+    :untie(end, way, mule) => end < before.size
+      and mule < before.size
+      and is_in_string(before[end], handler)
+      and only_unties(before, after, end, way, mule)
+  }
+}
+
+// The rope is as expected, unless it led to someone who has left the trail and taken it along.
+pub spec fn is_rope(after: [Walker], rope: Id?, expected: Id?) -> Bool {
+  rope == expected
+    or (rope is none and expected is some(other) and other < after.size and after[other].is_gone)
+}
+
+// The whole string moves up, each into the place of the one ahead.
+spec fn only_steps(
+  trail: Trail,
+  before: [Walker],
+  after: [Walker],
+  end: Id,
+  way: Way,
+  to: Spot,
+) -> Bool {
+  require after.size == before.size, end < before.size
+
+  is_step_toward(trail, before[end].spot, way, to)
+    and after[end].spot == to
+    and every i in 0..before.size {
+      after[i].head == before[i].head
+        and is_rope(after, after[i].uphill_rope, before[i].uphill_rope)
+        and is_rope(after, after[i].downhill_rope, before[i].downhill_rope)
+        and if is_in_string(before[i], before[end].head) {
+          i == end
+            or (rope_ahead(before[i], way) is some(ahead)
+              and ahead < before.size
+              and after[i].spot == before[ahead].spot)
+        } else {
+          after[i].spot == before[i].spot
+        }
+    }
+}
+
+// One new rope adds a string that had no handler.
+spec fn only_ties(
+  trail: Trail,
+  before: [Walker],
+  after: [Walker],
+  end: Id,
+  way: Way,
+  mule: Id,
+) -> Bool {
+  require after.size == before.size, end < before.size, mule < before.size
+
+  is_loose(before, before[mule])
+    and is_step_toward(trail, before[end].spot, way, before[mule].spot)
+    and rope_ahead(before[end], way) is none
+    and rope_behind(before[mule], way) is none
+    and every i in 0..before.size {
+      joins = is_in_string(before[i], before[mule].head)
+      ahead = if i == end { some(mule) } else { rope_ahead(before[i], way) }
+      behind = if i == mule { some(end) } else { rope_behind(before[i], way) }
+      after[i].spot == before[i].spot
+        and after[i].head == (if joins { before[end].head } else { before[i].head })
+        and is_rope(after, rope_ahead(after[i], way), ahead)
+        and is_rope(after, rope_behind(after[i], way), behind)
+    }
+}
+
+// One rope is gone, and the mules beyond it are a string of their own.
+spec fn only_unties(before: [Walker], after: [Walker], end: Id, way: Way, mule: Id) -> Bool {
+  require after.size == before.size, end < before.size, mule < before.size
+
+  rope_ahead(before[end], way) == some(mule) and every i in 0..before.size {
+    parts = is_in_string(before[i], before[end].head) and is_beyond(before[i], way, before[end])
+    ahead = if i == end { none } else { rope_ahead(before[i], way) }
+    behind = if i == mule { none } else { rope_behind(before[i], way) }
+    after[i].spot == before[i].spot
+      and after[i].head == (if parts { mule } else { before[i].head })
+      and is_rope(after, rope_ahead(after[i], way), ahead)
+      and is_rope(after, rope_behind(after[i], way), behind)
+  }
+}
+
+spec fn is_loose(walkers: [Walker], mule: Walker) -> Bool {
+  not mule.is_gone and every other in walkers {
+    if is_in_string(other, mule.head) { other.role != :handler }
   }
 }
 
