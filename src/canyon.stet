@@ -1,12 +1,13 @@
 // Where everyone stands, and the moves that change it. Only this module can move anyone.
 import ./changes { delivered, sent_home, stepped, tied, untied }
 import ./rules
-import ./soundness { is_sound }
+import ./soundness { all_have_their_handlers, is_sound }
 import ./trail { Lane, Ledge, Spot, Trail, Way }
 import ./walker { Id, Lineup, Walker, carrier }
 
 pub type Canyon { pub readonly trail: Frozen<Trail>, pub readonly walkers: List<Walker> }
   claim is_sound(@trail.value, @walkers)
+  claim all_have_their_handlers(@walkers)
 
 pub proof fn no_ledge_is_overfull(canyon: Canyon, ledge: Ledge) {
   claim canyon.walkers.count(walker => rules.is_on_ledge(walker, ledge))
@@ -31,6 +32,7 @@ pub proof fn no_ledge_is_overfull(canyon: Canyon, ledge: Ledge) {
 pub fn Canyon.new(take trail: Trail, lineup: Lineup) -> Canyon {
   walkers = lineup.walkers(trail.length)
   if not is_sound(trail, walkers) { panic("the lineup fits on the trail") }
+  if not all_have_their_handlers(walkers) { panic("the lineup gives each mule a handler") }
   Canyon { trail: Frozen.of(trail), walkers }
 }
 
@@ -173,16 +175,35 @@ pub fn Canyon.play(edit self, move: Move) -> Action {
   claim rules.nobody_is_replaced(old @walkers, @walkers)
   claim rules.nobody_passes(old @walkers, @walkers)
   claim rules.only_the_led_move(@trail.value, old @walkers, @walkers, move.handler)
+  claim rules.other_strings_are_left_alone(old @walkers, @walkers, move.handler)
   claim if succeeds {
     rules.is_what_happened(@trail.value, old @walkers, @walkers, move.handler, result)
   }
 
   claim rules.only_the_last_is_delivered(@trail.value, old @walkers, @walkers)
   claim rules.others_leave_by_their_end(@trail.value, old @walkers, @walkers)
+  claim if succeeds {
+    rules.mail_comes_off_just_when_due(@trail.value, old @walkers, @walkers)
+  }
+
+  claim if succeeds {
+    rules.string_leaves_just_when_through(@trail.value, old @walkers, @walkers, move.handler)
+  }
+
+  // Nobody has to wait for another move in order to leave.
+  claim if succeeds and rules.stops_are_apart(@trail.value) {
+    rules.no_mail_is_due(@trail.value, @walkers)
+  }
+
+  claim if rules.no_mail_is_due(@trail.value, old @walkers)
+      and rules.nobody_is_through(@trail.value, old @walkers) {
+    rules.nobody_is_through(@trail.value, @walkers)
+  }
 
   action = @action_for(move)
   @carry_out(move.handler, action)
   @settle(move.handler)
+  proof rules.only_the_mover_comes_through(@trail.value, old @walkers, @walkers, move.handler)
   action
 }
 
@@ -191,6 +212,7 @@ fn Canyon.carry_out(edit self, handler: Id, action: Action) {
   claim @trail == old @trail
   claim changes.nobody_leaves(old @walkers, @walkers)
   claim rules.only_the_led_move(@trail.value, old @walkers, @walkers, handler)
+  claim rules.other_strings_are_left_alone(old @walkers, @walkers, handler)
   claim rules.is_what_happened(@trail.value, old @walkers, @walkers, handler, action)
   claim rules.nobody_passes(old @walkers, @walkers)
 
@@ -208,6 +230,9 @@ fn Canyon.settle(edit self, handler: Id) {
   claim changes.nobody_moves(old @walkers, @walkers)
   claim rules.only_the_last_is_delivered(@trail.value, old @walkers, @walkers)
   claim rules.others_leave_by_their_end(@trail.value, old @walkers, @walkers)
+  claim rules.mail_comes_off_just_when_due(@trail.value, old @walkers, @walkers)
+  claim rules.string_leaves_just_when_through(@trail.value, old @walkers, @walkers, handler)
+  claim if rules.stops_are_apart(@trail.value) { rules.no_mail_is_due(@trail.value, @walkers) }
 
   if @mule_to_deliver() is some(mule) { @walkers = delivered(@trail.value, @walkers, mule) }
   if @is_home(handler) { @walkers = sent_home(@trail.value, @walkers, handler) }

@@ -2,6 +2,7 @@
 // the spec's words and don't call the code that makes a move, so that one slip can't change both.
 // That goes for small helpers too, such as `Trail.links`: read only the fields of a type here.
 import ./canyon { Action }
+import ./soundness { all_have_their_handlers }
 import ./trail { Ledge, Spot, Trail, Way }
 import ./walker { Id, Walker, carrier }
 
@@ -104,6 +105,21 @@ pub spec fn only_the_led_move(
           == after[handler].spot.column - before[handler].spot.column
     }
   }
+}
+
+// A move never shifts another handler's string, adds to it or takes from it.
+pub spec fn other_strings_are_left_alone(before: [Walker], after: [Walker], handler: Id) -> Bool {
+  after.size == before.size and every i in 0..before.size {
+    if not before[i].is_gone
+        and (is_led_by_another(before, before[i], handler)
+          or is_led_by_another(before, after[i], handler)) {
+      after[i].head == before[i].head and after[i].spot == before[i].spot
+    }
+  }
+}
+
+spec fn is_led_by_another(walkers: [Walker], walker: Walker, handler: Id) -> Bool {
+  walker.head != handler and walker.head < walkers.size and walkers[walker.head].role is :handler
 }
 
 // The action is all that happened to anyone's spot, string or ropes, apart from who left.
@@ -243,6 +259,122 @@ pub spec fn others_leave_by_their_end(trail: Trail, before: [Walker], after: [Wa
         and after[owner].is_gone
         and after[owner].spot.column == if owner == carrier { trail.length - 1 } else { 0 }
     }
+  }
+}
+
+// Once the move is made, the handler leads all of their mules that were left, and no others.
+spec fn leads_own_mules(before: [Walker], after: [Walker], handler: Id) -> Bool {
+  after.size == before.size and every i in 0..before.size {
+    if not before[i].is_gone { (after[i].head == handler) == (before[i].owner == handler) }
+  }
+}
+
+// The mule is last in the carrier's whole string, at its own stop, and no stop above is waiting.
+spec fn is_due(trail: Trail, before: [Walker], after: [Walker], mule: Walker) -> Bool {
+  mule.role is :mail(stop)
+    and stop < trail.stops.size
+    and mule.spot.lane is :main
+    and mule.spot.column == trail.stops[stop]
+    and is_last(before, after, mule)
+    and leads_own_mules(before, after, carrier)
+    and every other in before {
+      if other.role is :mail(earlier) and earlier < stop { other.is_gone }
+    }
+}
+
+pub spec fn mail_comes_off_just_when_due(trail: Trail, before: [Walker], after: [Walker]) -> Bool {
+  after.size == before.size and every i in 0..before.size {
+    if before[i].role is :mail(_) and not before[i].is_gone {
+      after[i].is_gone == is_due(trail, before, after, after[i])
+    }
+  }
+}
+
+// The handler has brought their own mules to their own end, and has no mail left to deliver.
+spec fn is_through(trail: Trail, before: [Walker], after: [Walker], handler: Id) -> Bool {
+  handler < after.size
+    and after[handler].spot.lane is :main
+    and after[handler].spot.column == (if handler == carrier { trail.length - 1 } else { 0 })
+    and leads_own_mules(before, after, handler)
+    and if handler == carrier {
+      every mule in after {
+        if mule.role is :mail(_) { mule.is_gone }
+      }
+    }
+}
+
+pub spec fn string_leaves_just_when_through(
+  trail: Trail,
+  before: [Walker],
+  after: [Walker],
+  handler: Id,
+) -> Bool {
+  after.size == before.size and every i in 0..before.size {
+    if before[i].role is :handler | :pack and not before[i].is_gone {
+      after[i].is_gone == (before[i].owner == handler and is_through(trail, before, after, handler))
+    }
+  }
+}
+
+pub spec fn no_mail_is_due(trail: Trail, walkers: [Walker]) -> Bool {
+  every mule in walkers { mule.is_gone or not is_due(trail, walkers, walkers, mule) }
+}
+
+pub spec fn nobody_is_through(trail: Trail, walkers: [Walker]) -> Bool {
+  every walker in walkers {
+    walker.is_gone or not is_through(trail, walkers, walkers, walker.owner)
+  }
+}
+
+// Only the handler who moved can have come through, so it's enough to look at that one.
+pub proof fn only_the_mover_comes_through(
+  trail: Trail,
+  before: [Walker],
+  after: [Walker],
+  handler: Id,
+) {
+  require all_have_their_handlers(before), all_have_their_handlers(after)
+  require before.size > 0, before[carrier].role is :handler, before[carrier].head == carrier
+  require nobody_is_replaced(before, after), other_strings_are_left_alone(before, after, handler)
+  require mail_comes_off_just_when_due(trail, before, after)
+  require string_leaves_just_when_through(trail, before, after, handler)
+  claim if no_mail_is_due(trail, before) and nobody_is_through(trail, before) {
+    nobody_is_through(trail, after)
+  }
+
+  if no_mail_is_due(trail, before) and nobody_is_through(trail, before) {
+    prove every i in 0..before.size {
+      if handler != carrier and not before[i].is_gone and is_due(trail, before, after, after[i]) {
+        is_due(trail, before, before, before[i])
+      }
+    }
+
+    prove every i in 0..before.size {
+      if after[i].is_gone != before[i].is_gone {
+        before[i].owner == handler and after[i].head == handler
+      }
+    }
+
+    prove every walker in after {
+      if not walker.is_gone and is_through(trail, after, after, walker.owner) {
+        is_through(trail, before, after, walker.owner)
+      }
+    }
+
+    prove every walker in after {
+      if not walker.is_gone
+          and walker.owner != handler
+          and is_through(trail, before, after, walker.owner) {
+        is_through(trail, before, before, walker.owner)
+      }
+    }
+  }
+}
+
+// Otherwise one move could make two mules due, one after the other.
+pub spec fn stops_are_apart(trail: Trail) -> Bool {
+  every upper in trail.stops {
+    every lower in trail.stops { lower != upper + 1 }
   }
 }
 

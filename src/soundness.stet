@@ -74,3 +74,17 @@ pub fn strings_end_with_their_ropes(walkers: [Walker], way: Way) -> Bool {
     })
   })
 }
+
+// The mail is the carrier's, and no mule is left on the trail once its own handler has gone.
+pub fn all_have_their_handlers(walkers: [Walker]) -> Bool {
+  every id, walker in walkers {
+    walker.owner < walkers.size
+      and walkers[walker.owner].role is :handler
+      and (walker.is_gone or not walkers[walker.owner].is_gone)
+      and match walker.role {
+        :handler => walker.owner == id
+        :mail(_) => walker.owner == carrier
+        :pack => walker.owner != carrier
+      }
+  }
+}
