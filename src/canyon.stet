@@ -81,9 +81,16 @@ pub fn Canyon.handlers(self) -> List<Id> {
 fn Canyon.end_of(self, handler: Id, way: Way) -> Id {
   proved require @has_handler(handler)
   claim changes.is_end(@walkers, handler, way, result)
+  claim every id: Id {
+    if changes.is_end(@walkers, handler, way, id) { id == result }
+  }
 
   var end = handler
-  while @walkers[end].rope(way) is some(next) { end = next }
+  while @walkers[end].rope(way) is some(next) {
+    decreases 128 - way.offset * @walkers[end].spot.column
+
+    end = next
+  }
 
   end
 }
@@ -119,6 +126,13 @@ spec fn Canyon.allows(self, handler: Id, action: Action) -> Bool {
 // Works out what a move would do, without making it.
 pub fn Canyon.action_for(self, move: Move) -> Action {
   claim if succeeds { @allows(move.handler, result) }
+  claim if succeeds { rules.is_fair(@trail.value, @walkers, move, result) }
+  claim every action: Action {
+    if rules.ledges_are_apart(@trail.ledges)
+        and rules.is_fair(@trail.value, @walkers, move, action) {
+      succeeds and result == action
+    }
+  }
 
   if not @has_handler(move.handler) { fail Refusal.no_handler }
   match move.command {
@@ -156,12 +170,18 @@ fn Canyon.advance(self, end: Id, way: Way, to: Spot) -> Action {
 fn Canyon.find_knot(self, handler: Id, rope: u8) -> Action? {
   proved require @has_handler(handler)
   claim if result is some(action) { @allows(handler, action) }
+  claim every action: Action {
+    (result == some(action))
+      == rules.is_fair(@trail.value, @walkers, Move { handler, command: :untie(rope) }, action)
+  }
 
   if rope == 0 { return none }
   rear = @rear_of(handler)
   var end = handler
-  for _ in 1..rope {
+  for number in 1..rope {
     invariant end < @walkers.size and @walkers[end].is_in(handler)
+    invariant @walkers[end].spot.column
+      == @walkers[handler].spot.column + (number - 1) * rear.offset
 
     end = try @walkers[end].rope(rear)
   }
@@ -170,7 +190,17 @@ fn Canyon.find_knot(self, handler: Id, rope: u8) -> Action? {
 }
 
 pub fn Canyon.play(edit self, move: Move) -> Action {
+  claim never panics
+  claim terminates
   claim if fails { self == old self }
+  claim if succeeds { rules.is_fair(@trail.value, old @walkers, move, result) }
+  claim every action: Action {
+    if rules.ledges_are_apart(@trail.ledges)
+        and rules.is_fair(@trail.value, old @walkers, move, action) {
+      succeeds and result == action
+    }
+  }
+
   claim @trail == old @trail
   claim rules.nobody_is_replaced(old @walkers, @walkers)
   claim rules.nobody_passes(old @walkers, @walkers)

@@ -1,7 +1,7 @@
 // The rules of the trail, as claims about everyone before and after one move. They're written from
 // the spec's words and don't call the code that makes a move, so that one slip can't change both.
 // That goes for small helpers too, such as `Trail.links`: read only the fields of a type here.
-import ./canyon { Action }
+import ./canyon { Action, Command, Move }
 import ./soundness { all_have_their_handlers }
 import ./trail { Ledge, Spot, Trail, Way }
 import ./walker { Id, Walker, carrier }
@@ -38,7 +38,7 @@ pub spec fn is_step(trail: Trail, from: Spot, to: Spot) -> Bool {
     }
 }
 
-spec fn is_step_toward(trail: Trail, from: Spot, way: Way, to: Spot) -> Bool {
+pub spec fn is_step_toward(trail: Trail, from: Spot, way: Way, to: Spot) -> Bool {
   is_step(trail, from, to) and (to.column < from.column) == (way is :uphill)
 }
 
@@ -54,11 +54,11 @@ spec fn rope_behind(walker: Walker, way: Way) -> Id? {
   if way is :uphill { walker.downhill_rope } else { walker.uphill_rope }
 }
 
-spec fn is_beyond(walker: Walker, way: Way, other: Walker) -> Bool {
+spec fn places_beyond(walker: Walker, way: Way, other: Walker) -> Int {
   if way is :uphill {
-    walker.spot.column < other.spot.column
+    other.spot.column - walker.spot.column
   } else {
-    walker.spot.column > other.spot.column
+    walker.spot.column - other.spot.column
   }
 }
 
@@ -120,6 +120,63 @@ pub spec fn other_strings_are_left_alone(before: [Walker], after: [Walker], hand
 
 spec fn is_led_by_another(walkers: [Walker], walker: Walker, handler: Id) -> Bool {
   walker.head != handler and walker.head < walkers.size and walkers[walker.head].role is :handler
+}
+
+// The move asks for this action, and no rule forbids it.
+pub spec fn is_fair(trail: Trail, walkers: [Walker], move: Move, action: Action) -> Bool {
+  handler = move.handler
+  handler < walkers.size
+    and walkers[handler].role is :handler
+    and not walkers[handler].is_gone
+    and match action {
+      :step(end, way, to) => heads_for(trail, walkers, move, end, way, to)
+        and every other in walkers { other.is_gone or other.spot != to }
+      :tie(end, way, mule) => mule < walkers.size
+        and heads_for(trail, walkers, move, end, way, walkers[mule].spot)
+        and is_loose(walkers, walkers[mule])
+        and rope_behind(walkers[mule], way) is none
+        and (end != handler or rope_behind(walkers[end], way) is none)
+      :untie(end, way, mule) => move.command is :untie(rope)
+        and end < walkers.size
+        and mule < walkers.size
+        and is_in_string(walkers[end], handler)
+        and rope_ahead(walkers[end], way) == some(mule)
+        and rope > 0
+        and places_beyond(walkers[mule], way, walkers[handler]) == rope
+    }
+}
+
+// The move sends this end of the handler's string toward `to`.
+spec fn heads_for(
+  trail: Trail,
+  walkers: [Walker],
+  move: Move,
+  end: Id,
+  way: Way,
+  to: Spot,
+) -> Bool {
+  end < walkers.size
+    and is_in_string(walkers[end], move.handler)
+    and rope_ahead(walkers[end], way) is none
+    and is_step_toward(trail, walkers[end].spot, way, to)
+    and move.command == command_to(walkers[end].spot, way, to)
+}
+
+spec fn command_to(from: Spot, way: Way, to: Spot) -> Command {
+  if from.lane is :main and to.lane != :main { :turn(to.lane) } else { :walk(way) }
+}
+
+// Ledges in one lane don't touch, and their ramps don't face each other. Otherwise one key could
+// ask for two different steps.
+pub spec fn ledges_are_apart(ledges: [Ledge]) -> Bool {
+  every upper in ledges {
+    every lower in ledges {
+      if upper.lane == lower.lane and upper.first <= lower.first and upper != lower {
+        lower.first > upper.last + 1
+          and (upper.ramps is :uphill_end or lower.ramps is :downhill_end)
+      }
+    }
+  }
 }
 
 // The action is all that happened to anyone's spot, string or ropes, apart from who left.
@@ -210,7 +267,8 @@ spec fn only_unties(before: [Walker], after: [Walker], end: Id, way: Way, mule: 
   require after.size == before.size, end < before.size, mule < before.size
 
   rope_ahead(before[end], way) == some(mule) and every i in 0..before.size {
-    parts = is_in_string(before[i], before[end].head) and is_beyond(before[i], way, before[end])
+    parts =
+      is_in_string(before[i], before[end].head) and places_beyond(before[i], way, before[end]) > 0
     ahead = if i == end { none } else { rope_ahead(before[i], way) }
     behind = if i == mule { none } else { rope_behind(before[i], way) }
     after[i].spot == before[i].spot

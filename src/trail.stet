@@ -68,6 +68,14 @@ fn Trail.step_into(self, from: Spot, way: Way, lane: Lane) -> Spot? {
 
 // Returns the next spot along a lane. From the end of a ledge, that's the foot of its ramp.
 pub fn Trail.straight_on(self, from: Spot, way: Way) -> Spot? {
+  claim every to: Spot {
+    if rules.ledges_are_apart(@ledges)
+        and rules.is_step_toward(self, from, way, to)
+        and (to.lane == from.lane or from.lane != :main) {
+      result == some(to)
+    }
+  }
+
   @step_into(from, way, from.lane) else @step_into(from, way, :main)
 }
 
