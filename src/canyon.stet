@@ -221,7 +221,7 @@ pub fn Canyon.play(edit self, move: Move) -> Action {
   }
 
   // Nobody has to wait for another move in order to leave.
-  claim if succeeds and rules.stops_are_apart(@trail.value) {
+  claim if succeeds and rules.stops_are_apart(@trail.stops) {
     rules.no_mail_is_due(@trail.value, @walkers)
   }
 
@@ -262,7 +262,7 @@ fn Canyon.settle(edit self, handler: Id) {
   claim rules.others_leave_by_their_end(@trail.value, old @walkers, @walkers)
   claim rules.mail_comes_off_just_when_due(@trail.value, old @walkers, @walkers)
   claim rules.string_leaves_just_when_through(@trail.value, old @walkers, @walkers, handler)
-  claim if rules.stops_are_apart(@trail.value) { rules.no_mail_is_due(@trail.value, @walkers) }
+  claim if rules.stops_are_apart(@trail.stops) { rules.no_mail_is_due(@trail.value, @walkers) }
 
   if @mule_to_deliver() is some(mule) { @walkers = delivered(@trail.value, @walkers, mule) }
   if @is_home(handler) { @walkers = sent_home(@trail.value, @walkers, handler) }

@@ -3,6 +3,7 @@ import random { Rng }
 import ./canyon { Canyon }
 import ./level { Level }
 import ./puzzle { Puzzle }
+import ./rules
 import ./solver
 import ./trail { Column, Ledge, Ramps, Trail }
 import ./walker { Lineup }
@@ -12,6 +13,8 @@ const max_positions = 40_000
 
 // A level and a number always give the same trail.
 pub fn generate(level: Level, number: Int) -> Puzzle {
+  claim rules.is_fit_to_play(result.start.trail.value, result.start.walkers)
+
   var rng = random.stream(number, level.number())
   (fewest_knots, most_knots) = level.knots
   loop {
@@ -24,8 +27,12 @@ pub fn generate(level: Level, number: Int) -> Puzzle {
 
 // Returns none if the ledges got in each other's way.
 fn draw_canyon(edit rng: Rng, level: Level) -> Canyon? {
+  claim if result is some(start) { rules.is_fit_to_play(start.trail.value, start.walkers) }
+
   var ledges = List<Ledge>()
   for length in level.ledges {
+    invariant rules.ledges_are_apart(ledges)
+
     ledge = draw_ledge(edit rng, level.length, length)
     if not ledges.all(other => can_share_trail(ledge, other)) { return none }
     ledges.push(ledge)
@@ -58,6 +65,9 @@ fn can_share_trail(a: Ledge, b: Ledge) -> Bool {
 // Stops lie well down the trail, so that the strings meet before the mail is all off. No two are
 // side by side, so that each delivery takes a move of its own.
 fn draw_stops(edit rng: Rng, level: Level) -> List<Column> {
+  claim rules.stops_are_apart(result)
+  claim every column in result { column > level.mail }
+
   highest = max(level.mail + 1, level.length - 2 * level.mail - 2)
   loop {
     var stops = List.filled_by(level.mail, _ => Column(rng.between(highest, level.length - 2)))

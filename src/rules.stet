@@ -3,7 +3,7 @@
 // That goes for small helpers too, such as `Trail.links`: read only the fields of a type here.
 import ./canyon { Action, Command, Move }
 import ./soundness { all_have_their_handlers }
-import ./trail { Ledge, Spot, Trail, Way }
+import ./trail { Column, Ledge, Spot, Trail, Way }
 import ./walker { Id, Walker, carrier }
 
 spec fn covers(ledge: Ledge, spot: Spot) -> Bool {
@@ -430,10 +430,19 @@ pub proof fn only_the_mover_comes_through(
 }
 
 // Otherwise one move could make two mules due, one after the other.
-pub spec fn stops_are_apart(trail: Trail) -> Bool {
-  every upper in trail.stops {
-    every lower in trail.stops { lower != upper + 1 }
+pub spec fn stops_are_apart(stops: [Column]) -> Bool {
+  every upper in stops {
+    every lower in stops { lower != upper + 1 }
   }
+}
+
+// What some of the claims about a move take for granted, and so what every trail has to start with.
+pub spec fn is_fit_to_play(trail: Trail, walkers: [Walker]) -> Bool {
+  ledges_are_apart(trail.ledges)
+    and stops_are_apart(trail.stops)
+    and no_mail_is_due(trail, walkers)
+    and nobody_is_through(trail, walkers)
+    and every walker in walkers { not walker.is_gone }
 }
 
 pub spec fn is_on_ledge(walker: Walker, ledge: Ledge) -> Bool {

@@ -44,11 +44,28 @@ pub data Lineup {
   climbers: List<u8>,
 }
 
+// Everyone is on the trail, with the mail mules between the carrier and the rim.
+spec fn is_lined_up(walkers: [Walker], mail_count: Int) -> Bool {
+  walkers.size > mail_count and every id, walker in walkers {
+    not walker.is_gone
+      and walker.spot.lane is :main
+      and if id <= mail_count {
+        walker.owner == carrier and walker.spot.column == mail_count - id
+      } else {
+        walker.owner != carrier
+      }
+  }
+}
+
 // The carrier's string begins at the rim, and the others nose to tail at the river.
 pub fn Lineup.walkers(self, trail_length: Column) -> List<Walker> {
+  claim is_lined_up(result, @mail.size)
+
   var walkers = List<Walker>(), column = trail_length
   add_string(edit walkers, Column(@mail.size), :downhill, @mail.map(stop => Role.mail(stop)))
   for mule_count in @climbers {
+    invariant is_lined_up(walkers, @mail.size)
+
     column -= Column(mule_count + 1)
     add_string(edit walkers, column, :uphill, List.filled(mule_count, Role.pack))
   }
@@ -56,11 +73,27 @@ pub fn Lineup.walkers(self, trail_length: Column) -> List<Walker> {
   walkers
 }
 
+spec fn ends_with_string(walkers: [Walker], handler: Size, front: Column, heading: Way) -> Bool {
+  every id in handler..walkers.size {
+    not walkers[id].is_gone
+      and walkers[id].owner == handler
+      and walkers[id].spot.lane is :main
+      and walkers[id].spot.column == front - (id - handler) * heading.offset
+  }
+}
+
 fn add_string(edit walkers: List<Walker>, front: Column, heading: Way, mules: [Role]) {
+  spec first = (old walkers).size
+  claim walkers.size == first + 1 + mules.size and walkers[..first] == old walkers
+  claim ends_with_string(walkers, first, front, heading)
+
   handler = Id(walkers.size)
   var spot = Spot { lane: :main, column: front }
   walkers.push(Walker { role: :handler, owner: handler, spot, head: handler })
   for role in mules {
+    invariant ends_with_string(walkers, first, front, heading)
+    invariant walkers.size > first and spot == walkers[walkers.size - 1].spot
+
     mule = Id(walkers.size)
     spot.column -= heading.offset
     walkers.push(Walker { role, owner: handler, spot, head: handler })
