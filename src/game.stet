@@ -1,5 +1,6 @@
 // One player's attempt at one trail. This module knows nothing about the screen.
 import ./canyon { Canyon, Command, Move, Refusal }
+import ./history { Progress, reached }
 import ./puzzle { Puzzle }
 import ./score { Score }
 import ./solver
@@ -25,14 +26,30 @@ pub type Game {
   // A best way on from here, or empty if none is known. It saves searching again for each hint.
   plan: List<Move>,
 }
+  claim reached(@puzzle.start, @moves) == some(Progress { canyon: @canyon, score: @score })
 
 pub fn Game.new(take puzzle: Puzzle) -> Game {
+  claim result.puzzle == puzzle and result.moves.is_empty() and result.hints == 0
+
   Game { canyon: puzzle.start, plan: puzzle.solution, puzzle }
 }
 
-pub fn Game.command(edit self, command: Command) { @play(Move { handler: @selected, command }) }
+// A move is added to the list if the canyon allows it.
+spec fn Game.moves_with(self, move: Move) -> [Move] {
+  if reached(@puzzle.start, @moves + [move]) is none { @moves } else { @moves + [move] }
+}
+
+pub fn Game.command(edit self, command: Command) {
+  claim @moves == (old self).moves_with(Move { handler: old @selected, command })
+  claim @puzzle == old @puzzle and @hints == old @hints
+
+  @play(Move { handler: @selected, command })
+}
 
 fn Game.play(edit self, move: Move) {
+  claim @moves == (old self).moves_with(move)
+  claim @puzzle == old @puzzle and @hints == old @hints
+
   next_stop = @canyon.next_stop()
   action = @canyon.play(move) catch refusal {
     @notice = :refused(refusal)
@@ -52,6 +69,9 @@ fn Game.play(edit self, move: Move) {
 }
 
 pub fn Game.select_next(edit self) {
+  claim @moves == old @moves
+  claim @puzzle == old @puzzle and @hints == old @hints
+
   handlers = @canyon.handlers()
   @selected = handlers.first_where(id => id > @selected) else handlers.first() else return
   @notice = none
@@ -59,17 +79,40 @@ pub fn Game.select_next(edit self) {
 
 // Takes back the last move and its cost, and selects the handler who made it.
 pub fn Game.undo(edit self) {
+  claim @moves == (old @moves)[..max((old @moves).size - 1, 0)]
+  claim @puzzle == old @puzzle and @hints == old @hints
+
   var kept = copy @moves
   last = kept.pop() else return
+  prove every made in 0..=kept.size { reached(@puzzle.start, kept[..made]) is not none } by {
+    history.earlier_moves_are_allowed(@puzzle.start, kept, made)
+  }
+
   @restart()
-  for move in kept { @play(move) }
+  for made, move in kept {
+    invariant @moves == kept[..made] and @puzzle == old @puzzle and @hints == old @hints
+
+    prove @moves + [move] == kept[..made + 1]
+    @play(move)
+  }
+
   (@selected, @notice) = (last.handler, none)
 }
 
-pub fn Game.restart(edit self) { self = Game { ..Game.new(@puzzle), hints: @hints } }
+pub fn Game.restart(edit self) {
+  claim @moves.is_empty()
+  claim @puzzle == old @puzzle and @hints == old @hints
+
+  self = Game { ..Game.new(@puzzle), hints: @hints }
+}
 
 // Makes the next move of a best solution from here, or says why it can't.
 pub fn Game.hint(edit self, max_positions: Int = max_hint_positions) {
+  claim @puzzle == old @puzzle and (old @moves).is_prefix_of(@moves)
+
+  // A hint makes at most one move, and never without being counted.
+  claim @moves.size - (old @moves).size <= @hints - old @hints <= 1
+
   // A key that's held down mustn't repeat a search that has just failed.
   if @plan.is_empty() and not @notice is :stuck | :too_tangled {
     match solver.solve(@canyon, max_positions) {

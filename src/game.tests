@@ -1,5 +1,7 @@
+import random
 import ./generator { generate }
 import ./helpers { command_for, ledge, sample, sketch }
+import ./level { Level }
 import ./trail { Trail }
 import ./walker { Lineup }
 
@@ -71,6 +73,68 @@ test "the score is what an onlooker would count, and undo takes back one move" (
       expect undone.canyon == before.canyon and undone.score == before.score
     }
   }
+}
+
+// Every position on the way to this one, with the score that an onlooker had counted by then.
+type Onlooker { seen: List<Progress> }
+
+fn Onlooker.latest(self) -> Progress { @seen[@seen.size - 1] }
+
+fn Onlooker.watch(edit self, canyon: Canyon) {
+  before = @latest()
+  if canyon == before.canyon { return }
+  var score = before.score
+  if canyon.walkers.map(walker => walker.spot) != before.canyon.walkers.map(walker => walker.spot) {
+    score.steps += 1
+  }
+
+  if loose_count(canyon) < loose_count(before.canyon) { score.knots += 1 }
+  @seen.push(Progress { canyon, score })
+}
+
+test "on every level, a game agrees with an onlooker through hints, undos and restarts" {
+  set_time_limit(120s)
+  level = each(Level.all)
+  var rng = random.new(level.number()), game = Game.new(generate(level, 1)), times_cleared = 0
+  var onlooker = Onlooker { seen: [Progress { canyon: game.canyon, score: Score {} }] }
+  for _ in 0..400 {
+    // Wander off and undo the way back, so that the hints still lead through the whole solution.
+    on_course = onlooker.seen.size
+    for _ in 0..rng.below(12) {
+      keys = "<<<>>>^v123 "
+      at = rng.below(keys.size + 1)
+      if at == keys.size { game.hint(max_positions: 200) } else { game.press(keys[at..at + 1]) }
+      onlooker.watch(game.canyon)
+      expect_agreement(game, onlooker)
+    }
+
+    while onlooker.seen.size > on_course {
+      game.undo()
+      _ = onlooker.seen.pop()
+      expect_agreement(game, onlooker)
+    }
+
+    if game.canyon.is_clear() {
+      expect game.score == game.puzzle.par
+      times_cleared += 1
+      game.restart()
+      onlooker.seen.truncate(1)
+    } else {
+      game.hint()
+      onlooker.watch(game.canyon)
+    }
+
+    expect_agreement(game, onlooker)
+  }
+
+  expect times_cleared >= 3
+}
+
+fn expect_agreement(game: Game, onlooker: Onlooker) {
+  seen = onlooker.latest()
+  expect game.canyon == seen.canyon and game.score == seen.score
+  expect game.moves.size == onlooker.seen.size - 1
+  expect game.canyon.has_handler(game.selected) or game.canyon.is_clear()
 }
 
 test "hints finish the trail from wherever the player has got to" {

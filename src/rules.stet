@@ -284,6 +284,16 @@ spec fn is_loose(walkers: [Walker], mule: Walker) -> Bool {
   }
 }
 
+pub spec fn someone_steps(before: [Walker], after: [Walker]) -> Bool {
+  after.size == before.size and any i in 0..before.size { after[i].spot != before[i].spot }
+}
+
+pub spec fn a_mule_is_tied_on(before: [Walker], after: [Walker]) -> Bool {
+  after.size == before.size and any i in 0..before.size {
+    is_loose(before, before[i]) and after[i].head != before[i].head
+  }
+}
+
 // The mule is in the carrier's string, and the rest of that string is between the two of them.
 pub spec fn is_last(before: [Walker], after: [Walker], mule: Walker) -> Bool {
   after.size == before.size and mule.head == carrier and every j in 0..before.size {

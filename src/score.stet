@@ -5,7 +5,11 @@ pub const points_per_knot = 5
 
 pub data Score { steps: Int = 0, knots: Int = 0 }
 
-pub fn Score.points(self) -> Int { @steps + points_per_knot * @knots }
+pub fn Score.points(self) -> Int {
+  claim result == @steps + 5 * @knots  // as README.md tells the player
+
+  @steps + points_per_knot * @knots
+}
 
 pub fn Score.after(self, action: Action) -> Score {
   match action {
