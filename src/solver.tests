@@ -1,6 +1,7 @@
+import /test/plain_search { fewest_points }
 import ./helpers { command_for, drive, ledge, sample }
 import ./trail { Column, Ramps, Trail }
-import ./walker { Id, Lineup }
+import ./walker { Lineup }
 
 // Plays the solver's solution, and returns none if it says that there isn't one.
 fn solved_score(start: Canyon) -> Score? {
@@ -11,39 +12,6 @@ fn solved_score(start: Canyon) -> Score? {
   for move in moves { score = score.after(canyon.play(move)) }
   if not canyon.is_clear() { panic("the solution doesn't clear the trail") }
   score
-}
-
-// Tries every key in every position, cheapest first, with no estimates and no fingerprints.
-fn fewest_points(start: Canyon) -> Int? {
-  var by_points: List<List<Canyon>> = [[start]], seen = Set<List<Walker>>(), points = 0
-  while points < by_points.size {
-    while by_points[points].pop() is some(canyon) {
-      if canyon.is_clear() { return points }
-      if seen.has(canyon.walkers) { continue }
-      seen.add(canyon.walkers)
-      by_points.grow_to(points + 6, [])
-      for handler in 0..canyon.walkers.size {
-        for key in "<>^v1234".chars {
-          var next = copy canyon
-          action = next.play(Move { handler: Id(handler), command: command_for(key) }) catch _ {
-            continue
-          }
-
-          cost = match action {
-            :step(_, _, _) => 1
-            :tie(_, _, _) => 5
-            :untie(_, _, _) => 0
-          }
-
-          by_points[points + cost].push(next)
-        }
-      }
-    }
-
-    points += 1
-  }
-
-  none
 }
 
 test "a string that fits the ledge needs no knots" {
