@@ -27,6 +27,53 @@ pub fn fewest_points(start: Canyon) -> Int? {
   none
 }
 
+// `points_left` is none at a dead end.
+pub data Position { canyon: Canyon, points_left: Int? = none }
+
+// A move that leads to a position, from the one with this index.
+type Arrival { from: Size, points: Int }
+
+// Returns every position that can be reached, with the fewest points that finish from each.
+pub fn survey(start: Canyon) -> List<Position> {
+  var positions: List<Position> = [Position { canyon: start }], arrivals: List<List<Arrival>> = [[]]
+  var indexes = Map<List<Stance?>, Size>(), from = 0
+  indexes[stances(start)] = 0
+  while from < positions.size {
+    for choice in take choices(positions[from].canyon) {
+      to: Size = indexes.get_or_insert(stances(choice.next), positions.size)
+      if to == positions.size {
+        positions.push(Position { canyon: choice.next })
+        arrivals.push([])
+      }
+
+      arrivals[to].push(Arrival { from, points: choice.points })
+    }
+
+    from += 1
+  }
+
+  count_back(edit positions, arrivals)
+  positions
+}
+
+// Works back from the cleared trail, cheapest first.
+fn count_back(edit positions: [Position], arrivals: [List<Arrival>]) {
+  cleared = positions.find_where(position => position.canyon.is_clear()) else return
+  var by_points: List<List<Size>> = [[cleared]], points = 0
+  while points < by_points.size {
+    while by_points[points].pop() is some(at) {
+      if positions[at].points_left is not none { continue }
+      positions[at].points_left = points
+      for arrival in arrivals[at] {
+        by_points.grow_to(points + arrival.points + 1, [])
+        by_points[points + arrival.points].push(arrival.from)
+      }
+    }
+
+    points += 1
+  }
+}
+
 pub data Choice { move: Move, points: Int, next: Canyon }
 
 // What each key asks for.
