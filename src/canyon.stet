@@ -29,6 +29,31 @@ pub proof fn no_ledge_is_overfull(canyon: Canyon, ledge: Ledge) {
   pigeonhole_in_range(parked, walker => Int(walker.spot.column), ledge.first, ledge.last + 1)
 }
 
+pub proof fn strings_are_roped(canyon: Canyon, way: Way) {
+  claim rules.ropes_make_the_strings(canyon.trail.value, canyon.walkers, way)
+}
+
+// A string has no gaps, so it has a walker in each place from its handler to any of its mules.
+pub proof fn string_reaches(canyon: Canyon, handler: Id, way: Way, mule: Id) {
+  spec walkers = canyon.walkers
+
+  require canyon.has_handler(handler), mule < walkers.size, walkers[mule].is_in(handler)
+
+  spec places = rules.places_beyond(walkers[mule], way, walkers[handler])
+
+  require places >= 0
+
+  claim places < walkers.count(
+    walker => walker.is_in(handler) and rules.places_beyond(walker, way, walkers[handler]) <= places
+  )
+
+  decreases places
+
+  if places > 0 and walkers[mule].rope(way.opposite()) is some(nearer) {
+    string_reaches(canyon, handler, way, nearer)
+  }
+}
+
 pub fn Canyon.new(take trail: Trail, lineup: Lineup) -> Canyon {
   walkers = lineup.walkers(trail.length)
   if not is_sound(trail, walkers) { panic("the lineup fits on the trail") }
@@ -74,7 +99,14 @@ pub fn Canyon.has_handler(self, id: Id) -> Bool {
 
 // Returns the handlers who are still on the trail.
 pub fn Canyon.handlers(self) -> List<Id> {
-  List.filled_by(@walkers.size, index => Id(index)).filter(id => @has_handler(id))
+  claim every id: Id { result.has(id) == @has_handler(id) }
+
+  ids = List.filled_by(@walkers.size, index => Id(index))
+  prove every id: Id {
+    if @has_handler(id) { ids[id] == id }
+  }
+
+  ids.filter(id => @has_handler(id))
 }
 
 // Returns the walker who is farthest this way in a handler's string.

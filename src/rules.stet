@@ -54,7 +54,7 @@ spec fn rope_behind(walker: Walker, way: Way) -> Id? {
   if way is :uphill { walker.downhill_rope } else { walker.uphill_rope }
 }
 
-spec fn places_beyond(walker: Walker, way: Way, other: Walker) -> Int {
+pub spec fn places_beyond(walker: Walker, way: Way, other: Walker) -> Int {
   if way is :uphill {
     other.spot.column - walker.spot.column
   } else {
@@ -103,6 +103,23 @@ pub spec fn only_the_led_move(
         and (after[i].spot.column - before[i].spot.column).abs() == 1
         and after[i].spot.column - before[i].spot.column
           == after[handler].spot.column - before[handler].spot.column
+    }
+  }
+}
+
+// The other rules go by `head`. This says that sharing a head means being roped together.
+pub spec fn ropes_make_the_strings(trail: Trail, walkers: [Walker], way: Way) -> Bool {
+  every walker in walkers {
+    if walker.is_gone {
+      true
+    } else if rope_ahead(walker, way) is some(next) {
+      next < walkers.size
+        and is_in_string(walkers[next], walker.head)
+        and is_step_toward(trail, walker.spot, way, walkers[next].spot)
+    } else {
+      every other in walkers {
+        if is_in_string(other, walker.head) { places_beyond(other, way, walker) <= 0 }
+      }
     }
   }
 }

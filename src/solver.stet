@@ -1,5 +1,6 @@
 // Finds the cheapest way to clear a canyon, by an A* search over the moves that a player has.
-import ./canyon { Canyon, Move }
+import ./canyon { Action, Canyon, Move, string_reaches }
+import ./rules
 import ./score { Score, points_per_knot }
 import ./trail { Way }
 import ./walker { Id, Walker, carrier }
@@ -60,13 +61,49 @@ fn moves_to(last: Size?, visits: [Visit]) -> List<Move> {
   moves.reversed()
 }
 
+// A handler can walk, turn onto either side, or untie any rope that their string has.
+spec fn is_worth_trying(canyon: Canyon, move: Move) -> Bool {
+  match move.command {
+    :walk(_) => true
+    :turn(lane) => lane != :main
+    :untie(rope) => 1 <= rope < canyon.walkers.count(walker => walker.is_in(move.handler))
+  }
+}
+
+proof fn fair_moves_are_worth_trying(canyon: Canyon, move: Move, action: Action) {
+  require rules.is_fair(canyon.trail.value, canyon.walkers, move, action)
+  claim is_worth_trying(canyon, move)
+
+  if action is :untie(_, way, mule) { string_reaches(canyon, move.handler, way, mule) }
+}
+
 fn moves_to_try(canyon: Canyon) -> List<Move> {
+  // A player has no move that the search overlooks.
+  claim every move: Move {
+    every action: Action {
+      if rules.is_fair(canyon.trail.value, canyon.walkers, move, action) { result.has(move) }
+    }
+  } by {
+    fair_moves_are_worth_trying(canyon, move, action)
+  }
+
   var moves = List<Move>()
-  for handler in canyon.handlers() {
+  handlers = canyon.handlers()
+  for at, handler in handlers {
+    invariant every move: Move {
+      if handlers[..at].has(move.handler) and is_worth_trying(canyon, move) { moves.has(move) }
+    }
+
     for way in Way.all { moves.push(Move { handler, command: :walk(way) }) }
     moves.push(Move { handler, command: :turn(:wall) })
     moves.push(Move { handler, command: :turn(:drop) })
+    spec so_far = moves
     for rope in 1..canyon.walkers.count(walker => walker.is_in(handler)) {
+      invariant so_far.is_prefix_of(moves)
+      invariant every earlier: u8 {
+        if 1 <= earlier < rope { moves.has(Move { handler, command: :untie(earlier) }) }
+      }
+
       moves.push(Move { handler, command: :untie(u8(rope)) })
     }
   }
