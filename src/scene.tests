@@ -1,6 +1,8 @@
+import ./generator { generate }
 import ./helpers { drive, sample }
-import ./trail { Ramps }
-import ./walker { carrier }
+import ./level { Level }
+import ./trail { Ramps, Spot }
+import ./walker { Walker, carrier }
 
 fn picture(canyon: Canyon, selected: Id) -> Text {
   var frame = Frame.new((width(canyon.trail), height))
@@ -38,4 +40,39 @@ test "a stop is ticked off, and its mule is no longer drawn" {
   drive(edit canyon, carrier, ">>>>>>")
   text = picture(canyon, carrier)
   expect text.contains(" A ✓") and text.contains("Stop B") and not text.contains("█A█")
+}
+
+fn expected_letter(walker: Walker, first_climber: Id) -> Char {
+  is_rosas = walker.owner == first_climber
+  match walker.role {
+    :handler if walker.owner == carrier => 'M'
+    :handler => if is_rosas { 'R' } else { 'T' }
+    :pack => if is_rosas { 'r' } else { 't' }
+    :mail(stop) => Char("ABC"[stop])
+  }
+}
+
+// Returns the letters that are drawn in a spot.
+fn letters_at(lines: [Str], spot: Spot) -> List<Char> {
+  row = lines[rope_row(spot.lane)].pad_end(80).char_list()
+  row[spot_width * Int(spot.column)..][..spot_width].filter(c => c is 'A'..='Z' | 'a'..='z')
+}
+
+test "all through each level's solution, everyone is drawn where they stand and nowhere else" {
+  set_time_limit(120s)
+  puzzle = generate(each(Level.all), 3)
+  first_climber = puzzle.start.handlers()[1]
+  var canyon = copy puzzle.start
+  for move in puzzle.solution {
+    _ = canyon.play(move)
+    text = picture(canyon, move.handler)
+    for lane in Lane.all {
+      for column in 0..canyon.trail.length {
+        spot = Spot { lane, column }
+        standing = canyon.walkers.filter(walker => walker.stands_on(spot))
+        expect letters_at(text.lines(), spot)
+          == standing.map(walker => expected_letter(walker, first_climber))
+      }
+    }
+  }
 }

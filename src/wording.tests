@@ -1,5 +1,6 @@
 import ./helpers { drive, sample }
-import ./walker { carrier }
+import ./trail { Trail }
+import ./walker { Lineup, carrier }
 
 fn goal_after(mail: List<u8>, keys: Str) -> Text {
   var canyon = sample(mail, [])
@@ -21,4 +22,11 @@ test "it says why a mule at its stop isn't delivered" {
 
 test "it says why a handler at their end doesn't leave" {
   expect goal_after([0], "1>>>>>>>>").starts_with("Mae will only leave with")
+}
+
+test "it says that the stops above come first" {
+  trail = Trail { length: 10, ledges: [], stops: [4, 6] }
+  var canyon = Canyon.new(trail, Lineup { mail: [0, 1], climbers: [] })
+  drive(edit canyon, carrier, ">>>>>>")
+  expect goal(canyon) == "Mule B is at its stop, but the stops above it come first."
 }
