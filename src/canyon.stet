@@ -101,12 +101,7 @@ pub fn Canyon.has_handler(self, id: Id) -> Bool {
 pub fn Canyon.handlers(self) -> List<Id> {
   claim every id: Id { result.has(id) == @has_handler(id) }
 
-  ids = List.filled_by(@walkers.size, index => Id(index))
-  prove every id: Id {
-    if @has_handler(id) { ids[id] == id }
-  }
-
-  ids.filter(id => @has_handler(id))
+  List.filled_by(@walkers.size, index => Id(index)).filter(id => @has_handler(id))
 }
 
 // Returns the walker who is farthest this way in a handler's string.
@@ -225,6 +220,8 @@ pub fn Canyon.play(edit self, move: Move) -> Action {
   claim never panics
   claim terminates
   claim if fails { self == old self }
+
+  // It makes fair moves, all of them and no others.
   claim if succeeds { rules.is_fair(@trail.value, old @walkers, move, result) }
   claim every action: Action {
     if rules.ledges_are_apart(@trail.ledges)
@@ -265,7 +262,7 @@ pub fn Canyon.play(edit self, move: Move) -> Action {
   action = @action_for(move)
   @carry_out(move.handler, action)
   @settle(move.handler)
-  proof rules.only_the_mover_comes_through(@trail.value, old @walkers, @walkers, move.handler)
+  proof only_the_mover_comes_through(@trail.value, old @walkers, @walkers, move.handler)
   action
 }
 
@@ -298,6 +295,24 @@ fn Canyon.settle(edit self, handler: Id) {
 
   if @mule_to_deliver() is some(mule) { @walkers = delivered(@trail.value, @walkers, mule) }
   if @is_home(handler) { @walkers = sent_home(@trail.value, @walkers, handler) }
+}
+
+// Only the handler who moved can have come through, so it's enough to look at that one.
+proof fn only_the_mover_comes_through(
+  trail: Trail,
+  before: [Walker],
+  after: [Walker],
+  handler: Id,
+) {
+  require all_have_their_handlers(before), all_have_their_handlers(after)
+  require before.size > 0, before[carrier].role is :handler, before[carrier].head == carrier
+  require rules.nobody_is_replaced(before, after),
+    rules.other_strings_are_left_alone(before, after, handler)
+  require rules.mail_comes_off_just_when_due(trail, before, after)
+  require rules.string_leaves_just_when_through(trail, before, after, handler)
+  claim if rules.no_mail_is_due(trail, before) and rules.nobody_is_through(trail, before) {
+    rules.nobody_is_through(trail, after)
+  }
 }
 
 // Returns whether a handler leads all of their own mules that are left, and nobody else's.

@@ -90,7 +90,8 @@ pub fn Game.undo(edit self) {
 
   @restart()
   for made, move in kept {
-    invariant @moves == kept[..made] and @puzzle == old @puzzle and @hints == old @hints
+    // None of these is refused, since each was allowed the first time.
+    invariant @moves == kept[..made]
 
     prove @moves + [move] == kept[..made + 1]
     @play(move)

@@ -2,7 +2,6 @@
 // the spec's words and don't call the code that makes a move, so that one slip can't change both.
 // That goes for small helpers too, such as `Trail.links`: read only the fields of a type here.
 import ./canyon { Action, Command, Move }
-import ./soundness { all_have_their_handlers }
 import ./trail { Column, Ledge, Spot, Trail, Way }
 import ./walker { Id, Walker, carrier }
 
@@ -15,8 +14,7 @@ pub spec fn is_ground(trail: Trail, spot: Spot) -> Bool {
     and (spot.lane is :main or any ledge in trail.ledges { covers(ledge, spot) })
 }
 
-// A ramp runs from the trail, just beyond an end of the ledge that has one, to the spot at that
-// end.
+// A ramp joins the spot at an end of a ledge to the trail, just beyond that end.
 spec fn is_ramp(ledge: Ledge, foot: Spot, top: Spot) -> Bool {
   at_uphill_end = top.column == ledge.first and foot.column == ledge.first - 1
   at_downhill_end = top.column == ledge.last and foot.column == ledge.last + 1
@@ -408,51 +406,6 @@ pub spec fn no_mail_is_due(trail: Trail, walkers: [Walker]) -> Bool {
 pub spec fn nobody_is_through(trail: Trail, walkers: [Walker]) -> Bool {
   every walker in walkers {
     walker.is_gone or not is_through(trail, walkers, walkers, walker.owner)
-  }
-}
-
-// Only the handler who moved can have come through, so it's enough to look at that one.
-pub proof fn only_the_mover_comes_through(
-  trail: Trail,
-  before: [Walker],
-  after: [Walker],
-  handler: Id,
-) {
-  require all_have_their_handlers(before), all_have_their_handlers(after)
-  require before.size > 0, before[carrier].role is :handler, before[carrier].head == carrier
-  require nobody_is_replaced(before, after), other_strings_are_left_alone(before, after, handler)
-  require mail_comes_off_just_when_due(trail, before, after)
-  require string_leaves_just_when_through(trail, before, after, handler)
-  claim if no_mail_is_due(trail, before) and nobody_is_through(trail, before) {
-    nobody_is_through(trail, after)
-  }
-
-  if no_mail_is_due(trail, before) and nobody_is_through(trail, before) {
-    prove every i in 0..before.size {
-      if handler != carrier and not before[i].is_gone and is_due(trail, before, after, after[i]) {
-        is_due(trail, before, before, before[i])
-      }
-    }
-
-    prove every i in 0..before.size {
-      if after[i].is_gone != before[i].is_gone {
-        before[i].owner == handler and after[i].head == handler
-      }
-    }
-
-    prove every walker in after {
-      if not walker.is_gone and is_through(trail, after, after, walker.owner) {
-        is_through(trail, before, after, walker.owner)
-      }
-    }
-
-    prove every walker in after {
-      if not walker.is_gone
-          and walker.owner != handler
-          and is_through(trail, before, after, walker.owner) {
-        is_through(trail, before, before, walker.owner)
-      }
-    }
   }
 }
 

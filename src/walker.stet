@@ -64,8 +64,6 @@ pub fn Lineup.walkers(self, trail_length: Column) -> List<Walker> {
   var walkers = List<Walker>(), column = trail_length
   add_string(edit walkers, Column(@mail.size), :downhill, @mail.map(stop => Role.mail(stop)))
   for mule_count in @climbers {
-    invariant is_lined_up(walkers, @mail.size)
-
     column -= Column(mule_count + 1)
     add_string(edit walkers, column, :uphill, List.filled(mule_count, Role.pack))
   }
@@ -91,7 +89,6 @@ fn add_string(edit walkers: List<Walker>, front: Column, heading: Way, mules: [R
   var spot = Spot { lane: :main, column: front }
   walkers.push(Walker { role: :handler, owner: handler, spot, head: handler })
   for role in mules {
-    invariant ends_with_string(walkers, first, front, heading)
     invariant walkers.size > first and spot == walkers[walkers.size - 1].spot
 
     mule = Id(walkers.size)
