@@ -12,6 +12,9 @@
 4. A delivery happens only when the right mule is last in its string.
 5. Every trail offered has been solved.
 6. My score counts the steps that I took and the knots that I retied, and nothing else.
+7. A move that the rules allow is never refused, and mail that's due comes off at once.
+8. No handler leaves a mule behind, and Mae never leaves with mail undelivered.
+9. Par can't be beaten.
 
 ## Other rules that a player would notice
 - A handler takes up a spot like a mule, on a ledge too, and can't squeeze past anyone.

@@ -39,13 +39,28 @@ A step costs 1 point and retying a knot costs 5. Par is the lowest possible scor
 
 ## What's proved and what's tested
 
-**Proved,** for every move from every position (src/rules.stet and src/soundness.stet state these, and src/canyon.stet claims them):
+**Proved of every move, from every position.** src/rules.stet states these without calling the code that makes a move, src/soundness.stet says what a position is, and src/canyon.stet claims them.
 - Nobody passes anyone on the trail, and no two stand in one place.
-- A mule moves only in a handler's string, one step, as that handler steps the same way.
-- No ledge holds more than its length, and everyone stands on the trail or a ledge.
-- A mail mule is delivered only at its own stop, and only when it's last in Mae's string. Everyone else leaves only with their own handler, at their own end.
-- A refused move leaves everyone as they were.
+- A mule moves only in a handler's roped string, one step, as that handler steps the same way.
+- No ledge holds more than its length, everyone stands on the trail or a ledge, and the only way between the two is a ramp.
+- A move is one step, one knot or one untying, and is reported as what it was. No other rope changes, except those of whoever leaves the trail. Nobody moves, unties or adds to another handler's string.
+- A mail mule is delivered if, and only if, the move leaves it at its own stop and last in Mae's string, with the earlier stops served, and Mae leading all of her remaining mules and nobody else's.
+- A handler goes home if, and only if, their move leaves them at their own end with all of their own mules and no others, and for Mae, with no mail left. Pack mules leave only with their own handler.
+- A move is made whenever the rules allow it. Otherwise it's refused, and leaves everyone as they were. Making a move never crashes or hangs.
+- Nobody who could leave has to wait for another move.
 
-**Checked at run time:** every trail offered has been solved. Its solution is replayed by the player's rules to get par, and it's proved that no puzzle is made without passing that check. Each starting position is checked too.
+That fair moves are made, and that nobody waits, is proved only for trails whose ledges and stops keep apart, and where nobody could leave at the start. It's proved that every generated trail is like that.
 
-**Only tested:** that fair moves are allowed and due mail does come off; that ledges are reached only by their ramps; that stops go in order and need Mae's whole string; that par is the lowest score (against a plain search, on small trails); that the generator finds a trail; and scoring, undo, hints, the keys and the screen.
+**Proved of every game** (src/game.stet and src/history.stet):
+- The position and the score are those of the moves that haven't been undone, played from the start.
+- The score has a step for each move in which anyone changed spots, a knot for each in which a loose mule was tied on, and nothing else. A step is 1 point and a knot 5.
+- Undo takes back just the last move, and restart all of them. Neither takes back the count of hints. A hint makes at most one move, and is counted if it does.
+
+These are about calls that return. They don't say that a search for a trail or a hint ends, and they stop short of the keyboard and the screen.
+
+**Checked at run time:** every trail offered has been solved. Its solution is replayed by the player's rules to get par. It's proved that no puzzle is made without passing that check, and that those moves then leave nobody on the trail and score par. Each starting position is checked too.
+
+**Only tested:**
+- That par can't be beaten, that a hint's move is a best one, and that a dead end really is one. Of the solver, it's only proved that its list of moves to try leaves out no fair one. test/par.stet compares par with a plain search on 55 real trails, from all seven levels. src/solver.tests checks the solver's shortcuts in every position of four small canyons, and its answers in a sample of those.
+- That the generator finds a trail of its level's kind, and that a number always gives the same one.
+- Which key gives which command, who is selected, the stars, the messages and the picture.
