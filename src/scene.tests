@@ -28,6 +28,28 @@ test "a string on a ramp has its ropes numbered, and a loose mule grazes" {
   ]
 }
 
+test "ropes to the wall and to the drop both show where they meet the trail side by side" {
+  puzzle = generate(:toeholds, 10)
+  var canyon = copy puzzle.start
+  for move in puzzle.solution[..7] { _ = canyon.play(move) }
+
+  // Rosa's mule is on the wall, and Mae's first is over the drop.
+  text = picture(canyon, carrier).replace(rising_slope, " ").replace(falling_slope, " ")
+  expect text.lines()[2..13].map(line => line.trim_end()) == [
+    "                                                ╭▝██r█▚",
+    "                                                │ ▌▌▐▐",
+    "                            ▜████▛              │▜████▛",
+    "                                                │  ▼",
+    "                                      ▝▟▄ ▗▄█▄▖ │▗▄█▄▖",
+    "                                   ▞█B██▘╮ ▞R▚  ╯ ▞M▚",
+    "                                    ▌▌▐▐ │ ▐ ▌  ╭ ▐ ▌",
+    "◀ Rim ▄██████▄██████▄██████▄██████▄Stop A│██████│Stop B▄██████▄River▶",
+    "                                         │      │",
+    "                                         2   ▝▟▄1",
+    "                                         ╰▞█A██▘╯",
+  ]
+}
+
 test "only the ramps that a ledge has are drawn" {
   ramps = each(Ramps.all)
   text = picture(sample([0], [1], ramps), carrier)
