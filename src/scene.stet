@@ -2,7 +2,7 @@
 import extra/tui { Color, Frame, Style }
 import ./canyon { Canyon }
 import ./party { Party, letter_of, party_of, stop_letter }
-import ./trail { Lane, Ledge, Trail, Way }
+import ./trail { Column, Lane, Ledge, Trail, Way }
 import ./walker { Id }
 
 // A spot is a figure and a gap for its rope. A lane is a row for marks, a figure and a floor.
@@ -153,13 +153,27 @@ fn draw_walker(edit frame: Frame, canyon: Canyon, id: Id) {
   paint_sign(edit frame, left + figure.letter_at, top + 1, "{letter_of(canyon, id)}", color)
 }
 
+// Returns whether a rope joins the trail to the wall in the gap downhill of this column.
+fn has_rope_to_wall(canyon: Canyon, column: Column) -> Bool {
+  canyon.walkers.any(walker => {
+    if walker.is_gone or walker.spot.column != column { return false }
+    other = walker.downhill_rope else return false
+    (walker.spot.lane is :wall) != (canyon.walkers[other].spot.lane is :wall)
+  })
+}
+
 // Draws the rope on a walker's downhill side.
 fn draw_rope(edit frame: Frame, canyon: Canyon, id: Id) {
   spot = canyon.walkers[id].spot
   other = canyon.walkers[id].downhill_rope else return
   column = left_edge(frame, canyon.trail, spot.column) + figure_width
-  (from, to) = (rope_row(spot.lane), rope_row(canyon.walkers[other].spot.lane))
+  var from = rope_row(spot.lane), to = rope_row(canyon.walkers[other].spot.lane)
   if from == to { return paint(edit frame, column, from, "─", hemp) }
+
+  // A rope to the drop meets the trail a row lower, if one to the wall would end in the same cell.
+  if max(from, to) == rope_row(:drop) and has_rope_to_wall(canyon, spot.column) {
+    if from < to { from += 1 } else { to += 1 }
+  }
 
   for row in min(from, to)..max(from, to) { paint(edit frame, column, row, "│", hemp) }
   paint(edit frame, column, from, if from < to { "╮" } else { "╯" }, hemp)
@@ -179,13 +193,10 @@ fn draw_selection(edit frame: Frame, canyon: Canyon, handler: Id) {
   for index, mule in canyon.mules_of(handler) {
     spot = canyon.walkers[mule].spot
     column = left_edge(frame, canyon.trail, max(ahead.column, spot.column)) - 1
-    paint(
-      edit frame,
-      column,
-      min(rope_row(ahead.lane), rope_row(spot.lane)) - 1,
-      "{index + 1}",
-      hemp,
-    )
+
+    // A rope on a ramp has its number at the ledge, where no other rope can be.
+    lane = if spot.lane is :main { ahead.lane } else { spot.lane }
+    paint(edit frame, column, rope_row(lane) - 1, "{index + 1}", hemp)
     ahead = spot
   }
 }
