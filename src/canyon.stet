@@ -154,6 +154,7 @@ spec fn Canyon.allows(self, handler: Id, action: Action) -> Bool {
 pub fn Canyon.action_for(self, move: Move) -> Action {
   claim if succeeds { @allows(move.handler, result) }
   claim if succeeds { rules.is_fair(@trail.value, @walkers, move, result) }
+  claim if fails refusal { rules.is_true_reason(@trail.value, @walkers, move, refusal) }
   claim every action: Action {
     if rules.ledges_are_apart(@trail.ledges)
         and rules.is_fair(@trail.value, @walkers, move, action) {
@@ -220,6 +221,9 @@ pub fn Canyon.play(edit self, move: Move) -> Action {
   claim never panics
   claim terminates
   claim if fails { self == old self }
+  claim if fails refusal {
+    rules.is_true_reason(@trail.value, old @walkers, move, refusal)
+  }
 
   // It makes fair moves, all of them and no others.
   claim if succeeds { rules.is_fair(@trail.value, old @walkers, move, result) }

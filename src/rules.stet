@@ -1,8 +1,8 @@
 // The rules of the trail, as claims about everyone before and after one move. They're written from
 // the spec's words and don't call the code that makes a move, so that one slip can't change both.
 // That goes for small helpers too, such as `Trail.links`: read only the fields of a type here.
-import ./canyon { Action, Command, Move }
-import ./trail { Column, Ledge, Spot, Trail, Way }
+import ./canyon { Action, Command, Move, Refusal }
+import ./trail { Column, Lane, Ledge, Spot, Trail, Way }
 import ./walker { Id, Walker, carrier }
 
 spec fn covers(ledge: Ledge, spot: Spot) -> Bool {
@@ -179,6 +179,73 @@ spec fn heads_for(
 
 spec fn command_to(from: Spot, way: Way, to: Spot) -> Command {
   if from.lane is :main and to.lane != :main { :turn(to.lane) } else { :walk(way) }
+}
+
+// What the player is told of a refused move is so.
+pub spec fn is_true_reason(trail: Trail, walkers: [Walker], move: Move, refusal: Refusal) -> Bool {
+  handler = move.handler
+  if handler >= walkers.size or walkers[handler].role != :handler or walkers[handler].is_gone {
+    return refusal is :no_handler
+  }
+
+  match refusal {
+    :no_handler => false
+    :no_ground => move.command is :walk(way) and every end: Id {
+      every to: Spot { not heads_for(trail, walkers, move, end, way, to) }
+    }
+    :no_ramp => move.command is :turn(lane) and every end: Id {
+      every way: Way { not is_end_at_ramp(trail, walkers, handler, end, way, lane) }
+    }
+    :no_rope => move.command is :untie(_)
+      and every action: Action { not is_fair(trail, walkers, move, action) }
+    :blocked | :hands_full | :mid_string => runs_into_someone(trail, walkers, move, refusal)
+  }
+}
+
+// This end of the handler's string is at the foot of a ramp that leads this way into the lane.
+spec fn is_end_at_ramp(
+  trail: Trail,
+  walkers: [Walker],
+  handler: Id,
+  end: Id,
+  way: Way,
+  lane: Lane,
+) -> Bool {
+  end < walkers.size
+    and is_in_string(walkers[end], handler)
+    and (walkers[end].uphill_rope is none or walkers[end].downhill_rope is none)
+    and walkers[end].spot.lane is :main
+    and lane != :main
+    and any top: Spot {
+      top.lane == lane and is_step_toward(trail, walkers[end].spot, way, top)
+    }
+}
+
+spec fn runs_into_someone(trail: Trail, walkers: [Walker], move: Move, refusal: Refusal) -> Bool {
+  any end: Id {
+    any way: Way {
+      any other in walkers {
+        heads_for(trail, walkers, move, end, way, other.spot)
+          and is_in_the_way(walkers, walkers[end], way, other, refusal)
+      }
+    }
+  }
+}
+
+// For this reason, an end of a string can't tie on the walker that it has come up against.
+spec fn is_in_the_way(
+  walkers: [Walker],
+  end: Walker,
+  way: Way,
+  other: Walker,
+  refusal: Refusal,
+) -> Bool {
+  not other.is_gone and is_loose(walkers, other) == (refusal != :blocked) and match refusal {
+    :blocked => true
+    :hands_full => end.role is :handler and rope_behind(end, way) is not none
+    :mid_string => other.uphill_rope is not none and other.downhill_rope is not none
+    else => false
+  }
 }
 
 // Ledges in one lane don't touch, and their ramps don't face each other. Otherwise one key could
