@@ -12,7 +12,7 @@
 4. A delivery happens only when the right mule is last in its string.
 5. Every trail offered has been solved.
 6. My score counts the steps that I took and the knots that I retied, and nothing else.
-7. A move that the rules allow is never refused, and mail that's due comes off at once.
+7. A move that the rules allow is never refused, the reason given for any other is true, and mail that's due comes off at once.
 8. No handler leaves a mule behind, and Mae never leaves with mail undelivered.
 9. Par can't be beaten.
 
@@ -20,6 +20,7 @@
 - A handler takes up a spot like a mule, on a ledge too, and can't squeeze past anyone.
 - A step costs one point however long the string is, forward or backward.
 - Untied mules stay roped to each other. Any handler can tie on any loose mules, by either end of their string.
+- A string never doubles back. It can't turn up a ramp that leads back over itself, or come by a ramp to loose mules and tie them on by their far end.
 - A handler is always at one end of their string, so mules are tied on at its tail, and two handlers never share one.
 - Deliveries and going home happen by themselves, and are free. That can leave the others stuck, which a hint will say.
 - Undo gives back a move's cost. Hints cost no points, but the verdict counts them, even after an undo or a restart.

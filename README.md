@@ -28,7 +28,7 @@ A step costs 1 point and retying a knot costs 5. Par is the lowest possible scor
 | Key | What it does |
 |-|-|
 | ← → | Walk or back the string. If a loose mule is in the way, tie it on |
-| ↑ ↓ | Turn onto a ledge, when either end of the string is at the foot of its ramp |
+| ↑ ↓ | Turn onto a ledge, when either end of the string is at the foot of its ramp and needn't double back |
 | 1 to 9 | Untie the rope with that number |
 | Tab, Space | Switch to the next handler |
 | u, r | Undo, restart |
@@ -46,7 +46,7 @@ A step costs 1 point and retying a knot costs 5. Par is the lowest possible scor
 - A move is one step, one knot or one untying, and is reported as what it was. No other rope changes, except those of whoever leaves the trail. Nobody moves, unties or adds to another handler's string.
 - A mail mule is delivered if, and only if, the move leaves it at its own stop and last in Mae's string, with the earlier stops served, and Mae leading all of her remaining mules and nobody else's.
 - A handler goes home if, and only if, their move leaves them at their own end with all of their own mules and no others, and for Mae, with no mail left. Pack mules leave only with their own handler.
-- A move is made whenever the rules allow it. Otherwise it's refused, and leaves everyone as they were. Making a move never crashes or hangs.
+- A move is made whenever the rules allow it. Otherwise it's refused, for a reason that's true, and leaves everyone as they were. Making a move never crashes or hangs.
 - Nobody who could leave has to wait for another move.
 
 That fair moves are made, and that nobody waits, is proved only for trails whose ledges and stops keep apart, and where nobody could leave at the start. It's proved that every generated trail is like that.

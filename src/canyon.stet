@@ -86,6 +86,7 @@ pub table Refusal | message: Str {
   blocked         | "Someone is in the way, and there's no room to pass."
   hands_full      | "A handler leads one string. Back its tail up to that mule to tie it on."
   mid_string      | "Loose mules can only be tied on by the end of their string."
+  doubles_back    | "A string can't double back on itself. Come at that from the other direction."
   no_rope         | "This string has no rope with that number."
 }
 
@@ -177,10 +178,25 @@ pub fn Canyon.action_for(self, move: Move) -> Action {
         }
       }
 
-      fail Refusal.no_ramp
+      fail @why_no_turn(move.handler, lane)
     }
     :untie(rope) => @find_knot(move.handler, rope) else fail Refusal.no_rope
   }
+}
+
+// Explains why neither end of a string has a ramp ahead of it to turn onto.
+fn Canyon.why_no_turn(self, handler: Id, lane: Lane) -> Refusal {
+  proved require @has_handler(handler)
+  claim if every way: Way {
+    @trail.up_ramp(@walkers[@end_of(handler, way)].spot, way, lane) is none
+  } {
+    rules.is_true_reason(@trail.value, @walkers, Move { handler, command: :turn(lane) }, result)
+  }
+
+  (upper, lower) = (@end_of(handler, :uphill), @end_of(handler, :downhill))
+  has_ramp_behind = @trail.up_ramp(@walkers[upper].spot, :downhill, lane) is not none
+    or @trail.up_ramp(@walkers[lower].spot, :uphill, lane) is not none
+  if has_ramp_behind { :doubles_back } else { :no_ramp }
 }
 
 fn Canyon.advance(self, end: Id, way: Way, to: Spot) -> Action {
@@ -190,8 +206,11 @@ fn Canyon.advance(self, end: Id, way: Way, to: Spot) -> Action {
     fail Refusal.hands_full
   }
 
-  // From a ramp, a string can come up against the side of another.
-  if @walkers[other].rope(way.opposite()) is not none { fail Refusal.mid_string }
+  // By a ramp, a string can come up against the side of another, or its far end.
+  if @walkers[other].rope(way.opposite()) is not none {
+    fail if @walkers[other].rope(way) is none { Refusal.doubles_back } else { Refusal.mid_string }
+  }
+
   :tie(end, way, other)
 }
 

@@ -97,28 +97,28 @@ test "a handler who goes around loose mules leads them in the opposite order" {
 }
 
 test "a string can't be tied to the side of another" {
-  var canyon = sample([1, 0], [1])
-  drive(edit canyon, carrier, ">>>1>^<")
+  var canyon = sample([2, 1, 0], [1])
+  drive(edit canyon, carrier, ">>1>^<")
+  expect sketch(canyon) == ". . a-b-c . . . H-x" and sketch(canyon, :wall) == "M ."
   expect drive(edit canyon, carrier, "<") fails :mid_string
 }
 
-fn reason_for_refusing(take canyon: Canyon, key: Str) -> Text {
-  drive(edit canyon, carrier, key) catch refusal { return refusal.message }
-  panic("the move is refused")
-}
-
 test "a handler at the foot of a ramp that leads back over their mules is told why not" {
-  var canyon = sample([0], [1])
+  var canyon = sample([1], [1])
   drive(edit canyon, carrier, ">>>>>")
-  expect sketch(canyon) == ". . . . . a-M . H-x"
-  expect reason_for_refusing(canyon, "^").contains("double back")
+  expect sketch(canyon) == ". . . . . b-M . H-x"
+  expect drive(edit canyon, carrier, "^") fails :doubles_back
+
+  // One step on, the tail is at the ramp, and can be backed up it.
+  drive(edit canyon, carrier, ">^")
+  expect sketch(canyon, :wall) == ". b-"
 }
 
 test "a handler who comes down a ramp to the far end of loose mules is told why not" {
   var canyon = sample([1, 0], [1])
   drive(edit canyon, carrier, ">>>1>^<")
   expect sketch(canyon) == ". . . a-b . . . H-x" and sketch(canyon, :wall) == "M ."
-  expect reason_for_refusing(canyon, "<").contains("double back")
+  expect drive(edit canyon, carrier, "<") fails :doubles_back
 }
 
 test "the last mule is left at its stop, and then the next is last" {

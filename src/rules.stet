@@ -199,6 +199,13 @@ pub spec fn is_true_reason(trail: Trail, walkers: [Walker], move: Move, refusal:
     :no_rope => move.command is :untie(_)
       and every action: Action { not is_fair(trail, walkers, move, action) }
     :blocked | :hands_full | :mid_string => runs_into_someone(trail, walkers, move, refusal)
+    :doubles_back => runs_into_someone(trail, walkers, move, refusal)
+      or (move.command is :turn(lane) and any end: Id {
+        any way: Way {
+          is_end_at_ramp(trail, walkers, handler, end, way, lane)
+            and rope_ahead(walkers[end], way) is not none
+        }
+      })
   }
 }
 
@@ -244,6 +251,7 @@ spec fn is_in_the_way(
     :blocked => true
     :hands_full => end.role is :handler and rope_behind(end, way) is not none
     :mid_string => other.uphill_rope is not none and other.downhill_rope is not none
+    :doubles_back => rope_behind(other, way) is not none and rope_ahead(other, way) is none
     else => false
   }
 }

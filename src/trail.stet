@@ -81,5 +81,13 @@ pub fn Trail.straight_on(self, from: Spot, way: Way) -> Spot? {
 
 // Returns the spot on a ledge in this lane that a ramp leads to from the trail.
 pub fn Trail.up_ramp(self, from: Spot, way: Way, lane: Lane) -> Spot? {
+  claim every to: Spot {
+    (result == some(to))
+      == (from.lane is :main
+        and lane != :main
+        and to.lane == lane
+        and rules.is_step_toward(self, from, way, to))
+  }
+
   if from.lane == :main and lane != :main { @step_into(from, way, lane) } else { none }
 }

@@ -90,7 +90,7 @@ pub fn rules() -> Text {
     A step costs 1 and a knot {points_per_knot}. Untying is free. Par is the best possible.
 
     ← →   walk or back the string, or tie on a loose mule that's in the way
-    ↑ ↓   turn onto a ledge, from the foot of its ramp
+    ↑ ↓   turn onto a ledge from the foot of its ramp, without doubling back
     1-9   untie the rope with that number
     Tab   next handler    u  undo       n    new trail
     h     hint            r  restart    + -  harder or easier level
