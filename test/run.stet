@@ -3,7 +3,6 @@
 // Keep this to starting, a key or two and quitting. Test whole screens with a ui.Session.
 import exec
 import net
-import settings
 import tasks
 import extra/tui
 
@@ -15,8 +14,7 @@ fn wait_for(terminal: net.Conn, edit screen: tui.Pane, text: Str) {
   }
 }
 
-fn main() {
-  program = settings.program("PROGRAM") else panic("PROGRAM isn't set")
+fn start(command: exec.Command) -> exec.Child {
   options = exec.Start {
     input: :terminal,
     output: :terminal,
@@ -25,7 +23,20 @@ fn main() {
     input_permit: exec.any_input(),
   }
 
-  :started(child) = exec.start(program, options) else panic("it didn't start")
+  :started(child) = exec.start(command, options) else panic("it didn't start")
+  child
+}
+
+fn quit(child: exec.Child, terminal: net.Conn) {
+  terminal.add("q".bytes)
+
+  // Read to the end, since it can't end while the terminal's buffer is full.
+  while tasks.limit_waits(60s, () => terminal.next()) is not none {}
+  if not exec.wait_for_end(child) is :exited(0) { panic("it didn't end cleanly") }
+}
+
+fn play_a_little(program: Setting) {
+  child = start("{program}")
   terminal = Exec.stream(child, :input) else panic("it has no terminal")
   var screen = tui.Pane.new(80, 24, 0)
   wait_for(terminal, edit screen, "Steps 0")
@@ -36,9 +47,24 @@ fn main() {
   terminal.add("++++++".bytes)
   wait_for(terminal, edit screen, "Level 7")
   wait_for(terminal, edit screen, "Steps 0")
-  terminal.add("q".bytes)
+  quit(child, terminal)
+}
 
-  // Read to the end, since it can't end while the terminal's buffer is full.
-  while tasks.limit_waits(60s, () => terminal.next()) is not none {}
-  if not exec.wait_for_end(child) is :exited(0) { panic("it didn't end cleanly") }
+// This trail takes some ten seconds to find.
+fn quit_while_scouting(program: Setting) {
+  child = start("{program} --level 6 --trail 131")
+  terminal = Exec.stream(child, :input) else panic("it has no terminal")
+  var screen = tui.Pane.new(80, 24, 0)
+  wait_for(terminal, edit screen, "Scouting")
+  _ = tasks.sleep(300ms)
+  asked = Clock.monotonic()
+  quit(child, terminal)
+  waited = Clock.monotonic() - asked
+  if waited > 3s { panic("it took {waited} to quit") }
+}
+
+fn main() {
+  program = Env.get("PROGRAM") else panic("PROGRAM isn't set")
+  play_a_little(program)
+  quit_while_scouting(program)
 }
