@@ -6,6 +6,7 @@ import ./canyon { Command, Move }
 import ./game { Game }
 import ./party { party_of }
 import ./scene
+import ./solver
 import ./wording
 
 table Arrow | key: Key | symbol: Str | command: Command {
@@ -35,6 +36,10 @@ pub fn show(edit app: App) {
 }
 
 fn show_app(edit app: App) {
+  // No key is read until this returns, so it never runs more than one search, or a long one.
+  claim solver.solve.calls.size <= 1
+  claim before solver.solve(_, max_positions) { max_positions <= 400_000 }
+
   ui.row(() => {
     ui.label("Mules on the Narrow Trail", style: bold)
     ui.spacer()
