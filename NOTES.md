@@ -15,6 +15,7 @@
 7. A move that the rules allow is never refused, the reason given for any other is true, and mail that's due comes off at once.
 8. No handler leaves a mule behind, and Mae never leaves with mail undelivered.
 9. Par can't be beaten.
+10. I never wait for more than one short search before my key is read.
 
 ## Other rules that a player would notice
 - A handler takes up a spot like a mule, on a ledge too, and can't squeeze past anyone.
@@ -26,5 +27,5 @@
 - Undo gives back a move's cost. Hints cost no points, but the verdict counts them, even after an undo or a restart.
 - A hint gives up on a position that would take more than about a second to solve, and says so.
 - Par earns three stars, up to half as much again earns two, and any other finish earns one.
-- A level and a trail number always give the same trail. Finding one can take a few seconds at the top levels.
+- A level and a trail number always give the same trail. Finding one usually takes under a second, but ten or more for a few at level 6. Meanwhile the player can quit, read the rules or choose another trail, and other keys are ignored.
 - Changing the trail or the level drops the attempt without asking.

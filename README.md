@@ -58,6 +58,8 @@ That fair moves are made, and that nobody waits, is proved only for trails whose
 
 These are about calls that return. They don't say that a search for a trail or a hint ends, and they stop short of the keyboard and the screen.
 
+**Proved of the screen** (src/view.stet): each time that it handles a key or a timer, it runs at most one search, which is told to give up after at most 400,000 positions. That a search does give up, and how soon keys are answered, is only tested.
+
 **Checked at run time:** every trail offered has been solved. Its solution is replayed by the player's rules to get par. It's proved that no puzzle is made without passing that check, and that those moves then leave nobody on the trail and score par. Each starting position is checked too.
 
 **Only tested:**

@@ -11,17 +11,32 @@ import ./walker { Lineup }
 // Searching this many takes about a tenth of a second. A trail that needs more is passed over.
 const max_positions = 40_000
 
-// A level and a number always give the same trail.
-pub fn generate(level: Level, number: Int) -> Puzzle {
-  claim rules.is_fit_to_play(result.start.trail.value, result.start.walkers)
+// Looks for a trail one draw at a time, since it can take a great many. A level and a number always
+// lead to the same trail.
+pub type Scout { level: Level, rng: Rng }
 
-  var rng = random.stream(number, level.number())
-  (fewest_knots, most_knots) = level.knots
+pub fn Scout.new(level: Level, number: Int) -> Scout {
+  Scout { level, rng: random.stream(number, level.number()) }
+}
+
+// Draws a trail, and returns it if it will do.
+pub fn Scout.try_next(edit self) -> Puzzle? {
+  claim if result is some(found) {
+    rules.is_fit_to_play(found.start.trail.value, found.start.walkers)
+  }
+
+  start = try draw_canyon(edit @rng, @level)
+  :solved(moves) = solver.solve(start, max_positions) else return none
+  puzzle = Puzzle.checked(start, moves) else panic("the solver's moves clear the trail")
+  (fewest_knots, most_knots) = @level.knots
+  if fewest_knots <= puzzle.par.knots <= most_knots { puzzle } else { none }
+}
+
+// Scouts without a pause, which suits a test but not the screen.
+pub fn generate(level: Level, number: Int) -> Puzzle {
+  var scout = Scout.new(level, number)
   loop {
-    start = draw_canyon(edit rng, level) else continue
-    :solved(moves) = solver.solve(start, max_positions) else continue
-    puzzle = Puzzle.checked(start, moves) else panic("the solver's moves clear the trail")
-    if fewest_knots <= puzzle.par.knots <= most_knots { return puzzle }
+    if scout.try_next() is some(puzzle) { return puzzle }
   }
 }
 

@@ -21,8 +21,8 @@ const min_rows = 22
 
 const bold = Style { bold: true }
 
-// Long enough for the screen to say why it's about to pause.
-const scouting_delay = 20ms
+// Scouting goes on as fast as it can, and keys are read between its tries.
+const scouting_period = 1ms
 
 // This runs again after every key or timer, so change the state only inside a handler.
 pub fn show(edit app: App) {
@@ -54,7 +54,7 @@ fn show_app(edit app: App) {
   } else {
     ui.label("Scouting a trail…")
     ui.spacer()
-    if ui.after("scout", scouting_delay) { app.scout() }
+    if ui.every("scout", scouting_period) { app.scout_on() }
   }
 
   trail_keys(edit app)

@@ -1,5 +1,6 @@
 // A Session runs the view with no terminal.
 import ./canyon { Move }
+import ./generator { generate }
 import ./level { Level }
 
 type Player { app: App, session: ui.Session }
@@ -20,8 +21,13 @@ fn Player.press(edit self, keys: Str) -> Text {
     keys.replace("<", "\x1b[D").replace(">", "\x1b[C").replace("^", "\x1b[A").replace("v", "\x1b[B")
   )
   _ = @screen()
-  @session.advance(1s)
+  while @session.next_timeout() is not none { @tick() }
   @screen()
+}
+
+fn Player.tick(edit self) {
+  @session.advance(1s)
+  _ = @screen()
 }
 
 fn Player.game(self) -> Game { @app.game else panic("the trail has been scouted") }
@@ -41,6 +47,18 @@ test "it says that it's scouting, and then shows the trail" {
   screen = player.press("")
   expect screen.contains("Level 1: First Meeting · Trail 1") and screen.contains("Par 13")
   expect screen.contains("Stop A") and screen.contains("quit")
+}
+
+test "keys are read while a trail is scouted, and none is kept for the trail that's found" {
+  set_time_limit(120s)
+  (keys, level, number) =
+    each((">h1", Level.strings, 3), ("n", Level.strings, 4), ("-", Level.squeeze, 3))
+  var player = Player { app: App.new(:strings, 3), session: ui.Session.new((80, 24)) }
+  _ = player.screen()
+  player.tick()
+  expect player.screen().contains("Scouting")
+  _ = player.press(keys)
+  expect player.game() == Game.new(generate(level, number))
 }
 
 test "keys move, untie, undo and restart" {
