@@ -4,6 +4,10 @@
 - **Is being last enough for a delivery?** The spec makes it necessary. If it were enough, a player could untie behind any mule to make it last, and the order would hardly matter. So stops are also served from the top down, and only while the carrier leads all of the mail mules that are left, and no others.
 - **What becomes of a mule whose mail is off?** It stays at the stop, off the trail, so that the next one is last.
 - **What is a knot worth?** Five steps. The spec scores knots *retied*, so untying is free.
+- **Should one key be able to lose an attempt?** Today r, n, + and - drop it without asking, and u doesn't bring it back. Only `--trail` returns to an earlier number. They could ask first, or be undoable.
+- **Should n always give a different trail?** It goes to the next number, which on levels 1 and 3 is the same trail once or twice in a hundred, as with 27 and 28 at level 1. Level 1 has only some 54 trails. It could skip a repeat.
+- **Should hints be remembered for a trail?** A restart keeps their count, but leaving the level and coming back forgets it, so the verdict can show none. Hints don't cost stars either.
+- **Should a dead end be announced?** A string that goes home, or a delivery, can leave the others stuck, and only a hint says so. The game could check by itself whenever someone leaves.
 
 ## Rules that must always hold
 1. Mules never pass each other on the trail, and no two stand in one place.
@@ -15,7 +19,7 @@
 7. A move that the rules allow is never refused, the reason given for any other is true, and mail that's due comes off at once.
 8. No handler leaves a mule behind, and Mae never leaves with mail undelivered.
 9. Par can't be beaten.
-10. I never wait for more than one short search before my key is read.
+10. The game is soon ready for my next key: it runs one short search at most before it looks.
 
 ## Other rules that a player would notice
 - A handler takes up a spot like a mule, on a ledge too, and can't squeeze past anyone.
