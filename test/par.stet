@@ -1,5 +1,5 @@
 // The screen says that par can't be beaten. This tries to beat it, on real trails of every level.
-// It's a script because the plain search is too slow for a test, which isn't optimized.
+// Scripts call it, because the plain search is too slow for a test, which isn't optimized.
 import /src/generator { generate }
 import /src/level { Level }
 import ./plain_search { fewest_points }
@@ -13,15 +13,13 @@ fn trails_to_try(level: Level) -> List<Int> {
   }
 }
 
-fn main() {
-  for level in Level.all {
-    for number in trails_to_try(level) {
-      puzzle = generate(level, number)
-      par = puzzle.par.points()
-      fewest = fewest_points(puzzle.start) else panic("a puzzle has a solution")
-      if fewest != par {
-        panic("level {level.number()}, trail {number} has a par of {par}, but takes {fewest}")
-      }
+pub fn try_to_beat_par(level: Level) {
+  for number in trails_to_try(level) {
+    puzzle = generate(level, number)
+    par = puzzle.par.points()
+    fewest = fewest_points(puzzle.start) else panic("a puzzle has a solution")
+    if fewest != par {
+      panic("level {level.number()}, trail {number} has a par of {par}, but takes {fewest}")
     }
   }
 }
