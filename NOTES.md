@@ -1,9 +1,6 @@
 # Notes
 
 ## Open questions
-- **Is being last enough for a delivery?** The spec makes it necessary. If it were enough, a player could untie behind any mule to make it last, and the order would hardly matter. So stops are also served from the top down, and only while the carrier leads all of the mail mules that are left, and no others.
-- **What becomes of a mule whose mail is off?** It stays at the stop, off the trail, so that the next one is last.
-- **What is a knot worth?** Five steps. The spec scores knots *retied*, so untying is free.
 - **Should one key be able to lose an attempt?** Today r, n, + and - drop it without asking, and u doesn't bring it back. Only `--trail` returns to an earlier number. They could ask first, or be undoable.
 - **Should n always give a different trail?** It goes to the next number, which on levels 1 and 3 is the same trail once or twice in a hundred, as with 27 and 28 at level 1. Level 1 has only some 54 trails. It could skip a repeat.
 - **Should hints be remembered for a trail?** A restart keeps their count, but leaving the level and coming back forgets it, so the verdict can show none. Hints don't cost stars either.
@@ -13,15 +10,16 @@
 1. Mules never pass each other on the trail, and no two stand in one place.
 2. A mule never moves without a handler.
 3. No ledge holds more than its length.
-4. A delivery happens only when the right mule is last in its string.
+4. A delivery happens only when the right mule is last in its string. Stops are served in order, and need Mae's whole string.
 5. Every trail offered has been solved.
-6. My score counts the steps that I took and the knots that I retied, and nothing else.
+6. My score counts the steps that I took and the knots that I retied, and nothing else. A knot costs five steps, and untying is free.
 7. A move that the rules allow is never refused, the reason given for any other is true, and mail that's due comes off at once.
 8. No handler leaves a mule behind, and Mae never leaves with mail undelivered.
 9. Par can't be beaten.
 10. The game is soon ready for my next key: it runs one short search at most before it looks.
 
 ## Other rules that a player would notice
+- A delivered mule stays at its stop, off the trail, so that the next one is last.
 - A handler takes up a spot like a mule, on a ledge too, and can't squeeze past anyone.
 - A step costs one point however long the string is, forward or backward.
 - Untied mules stay roped to each other. Any handler can tie on any loose mules, by either end of their string.
