@@ -68,6 +68,34 @@ test "keys move, untie, undo and restart" {
   expect player.press("r").contains("Score 0")
 }
 
+test "u after a restart brings back the attempt, and then undoes its moves" {
+  var player = Player.new(:meeting)
+  attempt = player.press(">>1<")
+  expect attempt.contains("Steps 2 · Knots 1 · Score 7")
+  expect player.press("rr").contains("Score 0")
+  expect player.press("u") == attempt
+  expect player.press("u").contains("Steps 2 · Knots 0 · Score 2")
+}
+
+test "a move or a hint after a restart gives up the old attempt" {
+  var player = Player.new(:meeting)
+  expect player.press(">>1<r{each(">", "h")}").contains("Steps 1")
+  undone = player.press("u")
+  expect undone.contains("Score 0") and player.press("u") == undone
+}
+
+test "a switch of handler or a refused move after a restart keeps the old attempt" {
+  var player = Player.new(:meeting)
+  attempt = player.press(">>1<\t")
+  expect player.press("r{each("\t", "<", "\t\t9r")}u") == attempt
+}
+
+test "a restart with no moves made changes nothing" {
+  var player = Player.new(:meeting)
+  before = player.press(each("\t", "\t<u"))
+  expect player.press("r") == before
+}
+
 test "each level's solution can be typed in, and scores par" {
   set_time_limit(120s)
   var player = Player.new(each(Level.all))
