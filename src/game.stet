@@ -107,6 +107,17 @@ pub fn Game.restart(edit self) {
   self = Game { ..Game.new(@puzzle), hints: @hints }
 }
 
+// A slip onto the restart key costs nothing, in any game. This is a function, which nothing calls,
+// because a claim can't make calls that edit.
+pub fn restart_loses_nothing(game: Game) -> Bool {
+  claim result
+
+  var slipped = copy game
+  slipped.restart()
+  if not game.moves.is_empty() { slipped.undo() }
+  slipped == game
+}
+
 // Makes the next move of a best solution from here, or says why it can't.
 pub fn Game.hint(edit self, max_positions: Int = max_hint_positions) {
   claim @puzzle == old @puzzle and (old @moves).is_prefix_of(@moves)
