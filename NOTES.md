@@ -27,6 +27,7 @@
 - A handler is always at one end of their string, so mules are tied on at its tail, and two handlers never share one.
 - Deliveries and going home happen by themselves, and are free. That can leave the others stuck, which a hint will say.
 - Undo gives back a move's cost. Hints cost no points, but the verdict counts them, even after an undo or a restart.
+- u after a restart brings back the attempt as it was, until a move is made, by hand or by a hint. A refused move or a switch of handler doesn't count. A restart with no moves made changes nothing, not even who is selected.
 - A hint gives up on a position that would take more than about a second to solve, and says so.
 - Par earns three stars, up to half as much again earns two, and any other finish earns one.
 - A level and a trail number always give the same trail. Finding one usually takes under a second, but ten or more for a few at level 6. Meanwhile the player can quit, read the rules or choose another trail, and other keys are ignored.

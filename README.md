@@ -31,7 +31,7 @@ A step costs 1 point and retying a knot costs 5. Par is the lowest possible scor
 | ↑ ↓ | Turn onto a ledge, when either end of the string is at the foot of its ramp and needn't double back |
 | 1 to 9 | Untie the rope with that number |
 | Tab, Space | Switch to the next handler |
-| u, r | Undo, restart |
+| u, r | Undo, restart. Until the next move, u takes back a restart too |
 | h | Hint: make the next move of a best solution from here |
 | n, +, - | New trail, harder level, easier level |
 | Enter | Go on from a trail that's clear |

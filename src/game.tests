@@ -48,7 +48,7 @@ test "restarting clears the score" {
   var game = game_of(sample([0], [2]))
   game.press(">1< <")
   game.restart()
-  expect game == game_of(sample([0], [2]))
+  expect Game { ..game, before_restart: none } == game_of(sample([0], [2]))
 }
 
 fn loose_count(canyon: Canyon) -> Int {
