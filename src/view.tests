@@ -25,6 +25,18 @@ fn Player.press(edit self, keys: Str) -> Text {
   @screen()
 }
 
+// Waits for each trail to show before it presses the next key.
+fn Player.press_slowly(edit self, keys: Str) -> Text {
+  for key in keys.chars { _ = @press("{key}") }
+  @screen()
+}
+
+// Doesn't wait for a trail to be scouted.
+fn Player.tap(edit self, keys: Str) -> Text {
+  @session.send_keys(keys)
+  @screen()
+}
+
 fn Player.tick(edit self) {
   @session.advance(1s)
   _ = @screen()
@@ -116,6 +128,16 @@ test "other trails and levels can be chosen" {
   expect player.press("-n").contains("Level 1: First Meeting · Trail 2")
   screen = player.press("++-")
   expect screen.contains("Level 2") and screen.contains("Par")
+}
+
+test "a trail shows at once as it was left, and u still works" {
+  (keys, after_undo) =
+    each((">>1<\t", "Score 2"), (">>1<r", "Score 7"), ("h".repeat(13), "Score 12"))
+  var player = Player.new(:meeting)
+  left = player.press(keys)
+  expect player.press_slowly("+>").contains("Level 2")
+  expect player.tap("-") == left
+  expect player.press("u").contains(after_undo)
 }
 
 test "it lists what each key would do, and explains a refusal" {
