@@ -166,6 +166,14 @@ test "h plays the next move, and the verdict owns up to it" {
   expect player.press("h".repeat(20)).contains("Trail clear with 13 hints. That's par")
 }
 
+test "the verdict counts the hints from an earlier visit" {
+  var player = Player.new(:meeting)
+  back = player.press_slowly("hhhhh+-")
+  expect player.press("r" + "h".repeat(13))
+    .contains("Trail clear with 18 hints. That's par, and can't be beaten!")
+  expect back.contains("Steps 5")
+}
+
 test "the rules fit the smallest window, and keys don't move anyone behind them" {
   var player = Player.new(:meeting, (min_columns, min_rows))
   screen = player.press("?")
