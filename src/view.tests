@@ -1,4 +1,5 @@
 // A Session runs the view with no terminal.
+import random
 import ./canyon { Move }
 import ./generator { generate }
 import ./level { Level }
@@ -138,6 +139,31 @@ test "a trail shows at once as it was left, and u still works" {
   expect player.press_slowly("+>").contains("Level 2")
   expect player.tap("-") == left
   expect player.press("u").contains(after_undo)
+}
+
+fn Player.trail(self) -> (Level, u32) { (@app.level, @app.number) }
+
+// What a player could note down about a trail as they leave it.
+type Note { screen: Text, game: Game }
+
+test "whatever is done elsewhere, each trail is as it was left, hints and all" (seed: Int) {
+  set_time_limit(120s)
+  var rng = random.new(seed), player = Player.new(:meeting), notes = Map<(Level, u32), Note>()
+  for _ in 0..60 {
+    here = player.trail()
+    notes[here] = Note { screen: player.screen(), game: player.game() }
+
+    // This keeps to the two levels whose trails are quick to find.
+    keys = if here.0 is :meeting { "<>>^v1\thhurn+++" } else { "<>>^v1\thhurn---" }
+    at = rng.below(keys.size)
+    screen = player.press(keys[at..at + 1])
+    if player.trail() == here { continue }
+    if notes.get(player.trail()) is some(note) {
+      expect screen == note.screen and player.game() == note.game
+    } else {
+      expect player.game() == Game.new(generate(player.app.level, player.app.number))
+    }
+  }
 }
 
 test "it lists what each key would do, and explains a refusal" {
