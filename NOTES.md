@@ -1,9 +1,7 @@
 # Notes
 
 ## Open questions
-- **Should one key be able to lose an attempt?** Today r, n, + and - drop it without asking, and u doesn't bring it back. Only `--trail` returns to an earlier number. They could ask first, or be undoable.
 - **Should n always give a different trail?** It goes to the next number, which on levels 1 and 3 is the same trail once or twice in a hundred, as with 27 and 28 at level 1. Level 1 has only some 54 trails. It could skip a repeat.
-- **Should hints be remembered for a trail?** A restart keeps their count, but leaving the level and coming back forgets it, so the verdict can show none. Hints don't cost stars either.
 - **Should a dead end be announced?** A string that goes home, or a delivery, can leave the others stuck, and only a hint says so. The game could check by itself whenever someone leaves.
 
 ## Rules that must always hold
@@ -17,6 +15,8 @@
 8. No handler leaves a mule behind, and Mae never leaves with mail undelivered.
 9. Par can't be beaten.
 10. The game is soon ready for my next key: it runs one short search at most before it looks.
+11. Until I quit, no single key loses moves of mine beyond recall, except that u takes back one move, and that a move after a restart gives up the old attempt.
+12. What I do on one trail never changes another's position, score or count of hints.
 
 ## Other rules that a player would notice
 - A delivered mule stays at its stop, off the trail, so that the next one is last.
@@ -26,9 +26,9 @@
 - A string never doubles back. It can't turn up a ramp that leads back over itself, or come by a ramp to loose mules and tie them on by their far end.
 - A handler is always at one end of their string, so mules are tied on at its tail, and two handlers never share one.
 - Deliveries and going home happen by themselves, and are free. That can leave the others stuck, which a hint will say.
-- Undo gives back a move's cost. Hints cost no points, but the verdict counts them, even after an undo or a restart.
+- Undo gives back a move's cost. Hints cost no points, but the verdict counts all that were taken on that trail since the program started.
 - u after a restart brings back the attempt as it was, until a move is made, by hand or by a hint. A refused move or a switch of handler doesn't count. A restart with no moves made changes nothing, not even who is selected.
 - A hint gives up on a position that would take more than about a second to solve, and says so.
 - Par earns three stars, up to half as much again earns two, and any other finish earns one.
 - A level and a trail number always give the same trail. Finding one usually takes under a second, but ten or more for a few at level 6. Meanwhile the player can quit, read the rules or choose another trail, and other keys are ignored.
-- Changing the trail or the level drops the attempt without asking.
+- Each trail, by level and number, keeps its attempt until the player quits, and shows at once as it was left. Nothing is written to disk.

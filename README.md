@@ -17,7 +17,7 @@ A passing puzzle for the terminal. Mae leads the mail mules down a canyon while 
     tmp/main                        # a random trail at level 1
     tmp/main --level 3 --trail 4    # the trail above
 
-It needs a UTF-8 terminal of at least 80 by 22, and saves nothing.
+It needs a UTF-8 terminal of at least 80 by 22, and saves nothing. Each trail keeps its attempt until you quit.
 
 ## Playing
 

@@ -1,7 +1,9 @@
-// Which trail the player is on, and how they get to another.
+// Which trail the player is on, how they get to another, and their attempts at the ones they left.
 import ./game { Game }
 import ./generator { Scout }
 import ./level { Level }
+
+type TrailId { level: Level, number: u32 }
 
 // `game` is none while the trail is being scouted, which can take several seconds.
 pub type App {
@@ -10,27 +12,62 @@ pub type App {
   pub game: Game? = none,
   pub is_showing_rules: Bool = false,
   scout: Scout,
+  // The game on every other trail that has shown. They're frozen because each event copies the App.
+  kept: Map<TrailId, Frozen<Game>> = Map(),
 }
 
 pub fn App.new(level: Level, number: u32) -> App {
   App { level, number, scout: Scout.new(level, number) }
 }
 
+fn App.here(self) -> TrailId { TrailId { level: @level, number: @number } }
+
+spec fn App.game_on(self, trail: TrailId) -> Game? {
+  if trail.level == @level and trail.number == @number { return @game }
+  (try @kept.get(trail)).value
+}
+
+// No trail's moves, score, selection or count of hints has been lost or changed.
+spec fn App.keeps_every_game(self, earlier: App) -> Bool {
+  every trail: TrailId {
+    earlier.game_on(trail) is none or @game_on(trail) == earlier.game_on(trail)
+  }
+}
+
 // Tries one more trail, and starts the game if that's the one.
 pub fn App.scout_on(edit self) {
+  proved require @game is none
+  claim @keeps_every_game(old self)
+
   if @scout.try_next() is some(puzzle) { @game = Game.new(puzzle) }
 }
 
 // After the last trail number comes the first.
-pub fn App.next_trail(edit self) { self = App.new(@level, @number +% 1) }
+pub fn App.next_trail(edit self) {
+  claim @keeps_every_game(old self)
+
+  @go_to(TrailId { level: @level, number: @number +% 1 })
+}
 
 // Does nothing if there's no such level.
 pub fn App.change_level(edit self, change: Int) {
-  if Level.numbered(@level.number() + change) is some(level) { self = App.new(level, @number) }
+  claim @keeps_every_game(old self)
+
+  level = Level.numbered(@level.number() + change) else return
+  @go_to(TrailId { level, number: @number })
 }
 
 // Goes up a level, or to another trail at the last one.
 pub fn App.move_on(edit self) {
-  @next_trail()
-  @change_level(1)
+  claim @keeps_every_game(old self)
+
+  level = Level.numbered(@level.number() + 1) else return @next_trail()
+  @go_to(TrailId { level, number: @number +% 1 })
+}
+
+fn App.go_to(edit self, trail: TrailId) {
+  if @game.take() is some(game) { @kept[@here()] = Frozen.of(game) }
+  (@level, @number) = (trail.level, trail.number)
+  @scout = Scout.new(@level, @number)
+  if @kept.swap_remove(trail) is some(game) { @game = game.value }
 }
