@@ -34,6 +34,7 @@ A step costs 1 point and retying a knot costs 5. Par is the lowest possible scor
 | u, r | Undo, restart. Until the next move, u takes back a restart too |
 | h | Hint: make the next move of a best solution from here |
 | n, +, - | New trail, harder level, easier level |
+| p | Go back to the trail that you last left, and then further back |
 | Enter | Go on from a trail that's clear |
 | ?, q | Show the rules, quit |
 

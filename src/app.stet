@@ -14,6 +14,8 @@ pub type App {
   scout: Scout,
   // The game on every other trail that has shown. They're frozen because each event copies the App.
   kept: Map<TrailId, Frozen<Game>> = Map(),
+  // The trails to go back through, with the latest last. Each of them has shown.
+  way_back: List<TrailId> = [],
 }
 
 pub fn App.new(level: Level, number: u32) -> App {
@@ -46,7 +48,7 @@ pub fn App.scout_on(edit self) {
 pub fn App.next_trail(edit self) {
   claim @keeps_every_game(old self)
 
-  @go_to(TrailId { level: @level, number: @number +% 1 })
+  @leave_for(TrailId { level: @level, number: @number +% 1 })
 }
 
 // Does nothing if there's no such level.
@@ -54,7 +56,7 @@ pub fn App.change_level(edit self, change: Int) {
   claim @keeps_every_game(old self)
 
   level = Level.numbered(@level.number() + change) else return
-  @go_to(TrailId { level, number: @number })
+  @leave_for(TrailId { level, number: @number })
 }
 
 // Goes up a level, or to another trail at the last one.
@@ -62,7 +64,22 @@ pub fn App.move_on(edit self) {
   claim @keeps_every_game(old self)
 
   level = Level.numbered(@level.number() + 1) else return @next_trail()
-  @go_to(TrailId { level, number: @number +% 1 })
+  @leave_for(TrailId { level, number: @number +% 1 })
+}
+
+// Does nothing at the first trail.
+pub fn App.go_back(edit self) {
+  claim @keeps_every_game(old self)
+
+  if @way_back.pop() is some(trail) { @go_to(trail) }
+}
+
+fn App.leave_for(edit self, trail: TrailId) {
+  if @game is not none { @way_back.push(@here()) }
+
+  // After a quick + and -, going back mustn't stop at the trail that's already on the screen.
+  if @way_back.last() == trail { _ = @way_back.pop() }
+  @go_to(trail)
 }
 
 fn App.go_to(edit self, trail: TrailId) {

@@ -133,6 +133,7 @@ fn trail_keys(edit app: App) {
   }
 
   if ui.is_pressed(:char('n'), help: "new") { app.next_trail() }
+  if ui.is_pressed(:char('p'), help: "back") { app.go_back() }
   if ui.is_pressed(:char('+'), help: "harder") or ui.is_pressed(:char('=')) { app.change_level(1) }
   if ui.is_pressed(:char('-')) { app.change_level(-1) }
 }

@@ -143,6 +143,63 @@ test "a trail shows at once as it was left, and u still works" {
 
 fn Player.trail(self) -> (Level, u32) { (@app.level, @app.number) }
 
+fn Player.shows(edit self, level: Level, number: u32, text: Str) -> Bool {
+  screen = @screen()
+  screen.contains("{level.title} · Trail {number}\n") and screen.contains(text)
+}
+
+test "p goes back through the trails that were left, and stops at the first" {
+  var player = Player.new(:meeting)
+  _ = player.press(">>n")
+  expect player.shows(:meeting, 2, "Score 0")
+  _ = player.press(">+")
+  expect player.shows(:squeeze, 2, "Score 0")
+  _ = player.tap("p")
+  expect player.shows(:meeting, 2, "Steps 1")
+  first = player.tap("p")
+  expect player.shows(:meeting, 1, "Steps 2")
+  expect player.tap("p") == first
+  _ = player.tap("n")
+  expect player.shows(:meeting, 2, "Steps 1")
+  expect player.tap("u").contains("Steps 0")
+}
+
+test "one p takes back Enter, and the trail is still clear" {
+  var player = Player.new(:meeting)
+  cleared = player.press("h".repeat(13))
+  _ = player.press("\r")
+  expect player.shows(:squeeze, 2, "Score 0") and player.tap("p") == cleared
+}
+
+test "p passes over trails that never showed, and works during scouting" {
+  var player = Player.new(:meeting)
+  first = player.press(">")
+  expect player.tap(each("n", "nn+", "++-")).contains("Scouting")
+  if each(true, false) { expect player.press("").contains("Score 0") }
+  expect player.tap("p") == first
+}
+
+test "p has nowhere to go until a trail has shown" {
+  var player = Player { app: App.new(:meeting, 1), session: ui.Session.new((80, 24)) }
+  _ = player.press("np")
+  _ = player.press("p")
+  expect player.shows(:meeting, 2, "Score 0")
+}
+
+test "p doesn't stop at the trail that's on the screen" {
+  var player = Player.new(:meeting)
+  first = player.press(">")
+  _ = player.press("n")
+  _ = player.tap(each("-", "+-", "+-+-"))
+  expect player.shows(:meeting, 2, "Score 0") and player.tap("p") == first
+}
+
+test "the line of keys fits the smallest window, and lists p" {
+  var player = Player.new(:meeting, (min_columns, min_rows))
+  screen = player.tap(each("", "h".repeat(13), "n"))
+  expect screen.trim().ends_with("n new  p back  + harder  ? rules  q quit")
+}
+
 // What a player could note down about a trail as they leave it.
 type Note { screen: Text, game: Game }
 
@@ -154,7 +211,7 @@ test "whatever is done elsewhere, each trail is as it was left, hints and all" (
     notes[here] = Note { screen: player.screen(), game: player.game() }
 
     // This keeps to the two levels whose trails are quick to find.
-    keys = if here.0 is :meeting { "<>>^v1\thhurn+++" } else { "<>>^v1\thhurn---" }
+    keys = if here.0 is :meeting { "<>>^v1\thhurnp+++" } else { "<>>^v1\thhurnp---" }
     at = rng.below(keys.size)
     screen = player.press(keys[at..at + 1])
     if player.trail() == here { continue }
@@ -220,7 +277,7 @@ test "a window that's too small says so, and the game waits" {
 test "no keys or window size upset the view" (choices: List<u8>, columns: u8, rows: u8) {
   set_time_limit(120s)
   var player = Player.new(:squeeze)
-  keys = "<<<>>>^v123\t\t\rurhn-?"
+  keys = "<<<>>>^v123\t\t\rurhnp-?"
   for choice in choices {
     at = choice % keys.size
     expect player.press(keys[at..at + 1]).contains("Mules on the Narrow Trail")

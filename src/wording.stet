@@ -94,5 +94,6 @@ pub fn rules() -> Text {
     1-9   untie the rope with that number
     Tab   next handler    u  undo       n    new trail
     h     hint            r  restart    + -  harder or easier level
+    p     back to the trail that you last left, with its moves as they were
     """
 }
