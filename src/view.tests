@@ -6,8 +6,8 @@ import ./level { Level }
 
 type Player { app: App, session: ui.Session }
 
-fn Player.new(level: Level, size: (Int, Int) = (80, 24)) -> Player {
-  var player = Player { app: App.new(level, 1), session: ui.Session.new(size) }
+fn Player.new(level: Level, size: (Int, Int) = (80, 24), number: u32 = 1) -> Player {
+  var player = Player { app: App.new(level, number), session: ui.Session.new(size) }
   _ = player.press("")
   player
 }
@@ -255,6 +255,60 @@ test "the verdict counts the hints from an earlier visit" {
   expect player.press("r" + "h".repeat(13))
     .contains("Trail clear with 18 hints. That's par, and can't be beaten!")
   expect back.contains("Steps 5")
+}
+
+const no_way = "There's no way through from here. Undo, or restart."
+
+// Mae goes home at the last key, and Rosa can then never fetch her mule.
+fn stranded_player() -> Player {
+  var player = Player.new(:squeeze, number: 5)
+  for key in ">>>1>^\t<<<1\t<v1>\t<>^1\t<>".chars {
+    if player.press("{key}").contains(no_way) { panic("there's still a way through") }
+  }
+
+  _ = player.press(">")
+  player
+}
+
+fn Player.sees_in_red(edit self, text: Str) -> Bool {
+  frame = @session.render((edit provider) => with ui.View = edit provider { show(edit @app) })
+  frame.runs().any(row => row.any(run => run.text.contains(text) and run.style.color == :red))
+}
+
+test "a dead end is announced at once, and until it's undone" {
+  var player = stranded_player()
+  expect player.screen().contains("Steps 14 · Knots 3 · Score 29") and player.sees_in_red(no_way)
+  expect player.game().hints == 0
+  expect player.press("<").contains(no_way)
+  expect player.press_slowly("+-").contains(no_way)
+  expect player.press("u").contains(no_way)
+  screen = player.press("u")
+  expect screen.contains("Score 28") and not screen.contains(no_way)
+  expect player.press("h".repeat(40)).contains("Score 47") and player.game().canyon.is_clear()
+}
+
+test "a dead end outlasts hints and switches, and comes back with an undone restart" {
+  var player = stranded_player()
+  for key in "h<\th".chars {
+    _ = player.press("{key}")
+    expect player.sees_in_red(no_way) and player.game().hints == 0
+  }
+
+  expect not player.press("r").contains(no_way)
+  expect player.press("u").contains(no_way)
+}
+
+test "a refusal hides a dead end for just one key" {
+  var player = stranded_player()
+  expect player.press("9").contains("This string has no rope with that number.")
+  expect player.press_slowly(each("<", "\t", "h", "+-", "np", "ru", "?q", "p", "x"))
+    .contains(no_way)
+}
+
+test "a delivery that isn't known to be a dead end is still cheered" {
+  set_time_limit(120s)
+  var player = Player.new(:toeholds, number: 9)
+  expect player.press(">>>>").contains("Delivered! Mule A stays at the stop for its oats.")
 }
 
 test "the rules fit the smallest window, and keys don't move anyone behind them" {
