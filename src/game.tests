@@ -1,9 +1,11 @@
 import random
+import /test/plain_search { stances }
 import ./generator { generate }
 import ./helpers { command_for, ledge, sample, sketch }
 import ./level { Level }
 import ./trail { Trail }
 import ./walker { Lineup }
+import ./wording
 
 fn game_of(start: Canyon) -> Game {
   :solved(moves) = solver.solve(start, 100_000) else panic("the sample has a solution")
@@ -161,6 +163,39 @@ test "a hint says when there's no way through" {
   game.press("^>> <<<<<<<<<")
   game.hint()
   expect game.notice == :stuck
+}
+
+fn Game.says_no_way(self) -> Bool { wording.status(self).starts_with("There's no way through") }
+
+test "the player is told of a dead end just when there is one, in every position" {
+  set_time_limit(120s)
+  (refuge, lineup) = each(
+    (ledge(:wall, 2, 3, :uphill_end), Lineup { mail: [], climbers: [1] }),
+    (ledge(:wall, 2, 3, :downhill_end), Lineup { mail: [], climbers: [1] }),
+    (ledge(:wall, 1, 2, :downhill_end), Lineup { mail: [0, 1], climbers: [0] }),
+  )
+  start = Canyon.new(Trail { length: 6, ledges: [refuge], stops: [3, 5] }, lineup)
+  lost = plain_search.survey(start).filter(position => position.points_left is none)
+  dead_ends = Set.of(lost.map(position => stances(position.canyon)))
+  expect dead_ends.size > 0
+
+  var games = Deque<Game>(), seen = Set.of([stances(start)])
+  games.push_back(game_of(start))
+  while games.pop_front() is some(game) {
+    for choice in plain_search.choices(game.canyon) {
+      var next = copy game
+      while next.selected != choice.move.handler { next.select_next() }
+      expect next.says_no_way() == game.says_no_way()
+      next.command(choice.move.command)
+      expect next.says_no_way() == dead_ends.has(stances(choice.next))
+      if seen.has(stances(choice.next)) { continue }
+
+      seen.add(stances(choice.next))
+      games.push_back(next)
+      next.undo()
+      expect next.says_no_way() == game.says_no_way()
+    }
+  }
 }
 
 test "a hint that gives up changes nothing" {

@@ -106,10 +106,10 @@ table points_for(action: Action) -> Int {
   :untie(_, _, _) => 0
 }
 
-type Stance { spot: Spot, uphill_rope: Id?, downhill_rope: Id? }
+pub type Stance { spot: Spot, uphill_rope: Id?, downhill_rope: Id? }
 
 // All that a player can see of each walker, or none for one who has left.
-fn stances(canyon: Canyon) -> List<Stance?> {
+pub fn stances(canyon: Canyon) -> List<Stance?> {
   canyon.walkers.map(walker => {
     if walker.is_gone { return none }
     Walker { spot, uphill_rope, downhill_rope, .. } = walker
