@@ -2,7 +2,6 @@
 
 ## Open questions
 - **Should n always give a different trail?** It goes to the next number, which on levels 1 and 3 is the same trail once or twice in a hundred, as with 27 and 28 at level 1. Level 1 has only some 54 trails. It could skip a repeat.
-- **Should a dead end be announced?** A string that goes home, or a delivery, can leave the others stuck, and only a hint says so. The game could check by itself whenever someone leaves.
 
 ## Rules that must always hold
 1. Mules never pass each other on the trail, and no two stand in one place.
@@ -17,6 +16,7 @@
 10. The game is soon ready for my next key: it runs one short search at most before it looks.
 11. Until I quit, no single key loses moves of mine beyond recall, except that u takes back one move, and that a move after a restart gives up the old attempt.
 12. What I do on one trail never changes another's position, score or count of hints.
+13. I'm never told that there's no way through when there is one.
 
 ## Other rules that a player would notice
 - A delivered mule stays at its stop, off the trail, so that the next one is last.
@@ -25,7 +25,8 @@
 - Untied mules stay roped to each other. Any handler can tie on any loose mules, by either end of their string.
 - A string never doubles back. It can't turn up a ramp that leads back over itself, or come by a ramp to loose mules and tie them on by their far end.
 - A handler is always at one end of their string, so mules are tied on at its tail, and two handlers never share one.
-- Deliveries and going home happen by themselves, and are free. That can leave the others stuck, which a hint will say.
+- Deliveries and going home happen by themselves, and are free. If one leaves no way through, the game says so at once, in red, and that isn't counted as a hint. Where it can't tell within a hint's search, it just reports the delivery or the going home.
+- The message of a dead end, even one that a hint found, stays until undo or restart reaches a position that isn't known to be lost. A refusal's reason takes its place until the next key, whichever that is.
 - Undo gives back a move's cost. Hints cost no points, but the verdict counts all that were taken on that trail since the program started.
 - u after a restart brings back the attempt as it was, until a move is made, by hand or by a hint. A refused move or a switch of handler doesn't count. A restart with no moves made changes nothing, not even who is selected.
 - A hint gives up on a position that would take more than about a second to solve, and says so.

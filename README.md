@@ -25,6 +25,8 @@ Mae has to reach the river and each climber the rim, leading their own mules and
 
 A step costs 1 point and retying a knot costs 5. Par is the lowest possible score.
 
+If a delivery or a handler's going home leaves no way through, the game says so until you undo it or restart. That check has the same limit as a hint: 400,000 positions, or about a second. Past that it says nothing, so silence doesn't promise a way through.
+
 | Key | What it does |
 |-|-|
 | ← → | Walk or back the string. If a loose mule is in the way, tie it on |

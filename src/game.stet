@@ -6,11 +6,11 @@ import ./score { Score }
 import ./solver
 import ./walker { Id, carrier }
 
-// What there is to tell the player about their last key.
+// What there is to tell the player.
 pub type Notice = refused(Refusal) | delivered(stop: u8) | went_home(Id) | stuck | too_tangled
 
-// Searching this many for a hint takes about a second.
-const max_hint_positions = 400_000
+// Searching this many, for a hint or a dead end, takes about a second.
+const max_search_positions = 400_000
 
 pub type Game {
   pub readonly puzzle: Puzzle,
@@ -20,7 +20,10 @@ pub type Game {
   pub readonly score: Score = Score {},
   // The handler whom the keys move.
   pub readonly selected: Id = carrier,
-  pub readonly notice: Notice? = none,
+  // What came of the last key. A dead end outlasts that, so it's never here.
+  news: Notice? = none,
+  // How many of the moves it took to reach a position that a search found to be a dead end.
+  lost_after: Size? = none,
   // Undoing and restarting don't take back a hint, since the player has seen it.
   pub readonly hints: Int = 0,
   // A best way on from here, or empty if none is known. It saves searching again for each hint.
@@ -30,11 +33,37 @@ pub type Game {
 }
   claim reached(@puzzle.start, @moves) == some(Progress { canyon: @canyon, score: @score })
   claim if @before_restart is some(attempt) { @moves.is_empty() and attempt.puzzle == @puzzle }
+  claim @news != :stuck
+  claim if @lost_after is some(made) {
+    made <= @moves.size and is_dead_end(@puzzle.start, @moves[..made])
+  }
+
+// A search from where these moves lead has tried everything, and not just given up.
+spec fn is_dead_end(start: Canyon, moves: [Move]) -> Bool {
+  reached(start, moves) is some(end)
+    and any limit: Int { solver.solve(end.canyon, limit) is :impossible }
+}
 
 pub fn Game.new(take puzzle: Puzzle) -> Game {
   claim result.puzzle == puzzle and result.moves.is_empty() and result.hints == 0
 
   Game { canyon: puzzle.start, plan: puzzle.solution, puzzle }
+}
+
+// A dead end matters more than any news, except why a move has just been refused.
+pub fn Game.notice(self) -> Notice? {
+  claim if result is :stuck {
+    @lost_after is some(made) and is_dead_end(@puzzle.start, @moves[..made])
+  }
+
+  if @lost_after is none or @news is :refused(_) { @news } else { :stuck }
+}
+
+// Call this before each key, so that a refusal hides a dead end for just one.
+pub fn Game.recall_dead_end(edit self) {
+  claim self == Game { ..old self, news: @news }
+
+  if @lost_after is not none { @news = none }
 }
 
 // A move is added to the list if the canyon allows it.
@@ -47,11 +76,26 @@ spec fn Game.keeps_attempt_aside(self, earlier: Game) -> Bool {
   @moves.size > earlier.moves.size or @before_restart == earlier.before_restart
 }
 
-pub fn Game.command(edit self, command: Command) {
+pub fn Game.command(edit self, command: Command, max_positions: Int = max_search_positions) {
   claim @moves == (old self).moves_with(Move { handler: old @selected, command })
   claim @puzzle == old @puzzle and @hints == old @hints and @keeps_attempt_aside(old self)
 
   @play(Move { handler: @selected, command })
+
+  // Any other move can be walked back, so it can't lead into a dead end.
+  if @news is :delivered(_) | :went_home(_) { @look_ahead(max_positions) }
+}
+
+// Searches for a way on, unless there's known to be one or none.
+fn Game.look_ahead(edit self, max_positions: Int) {
+  claim self == Game { ..old self, plan: @plan, lost_after: @lost_after }
+
+  if not @plan.is_empty() or @lost_after is not none { return }
+  match solver.solve(@canyon, max_positions) {
+    :solved(moves) => @plan = moves
+    :impossible => @lost_after = @moves.size
+    :gave_up => {}
+  }
 }
 
 fn Game.play(edit self, move: Move) {
@@ -60,7 +104,7 @@ fn Game.play(edit self, move: Move) {
 
   next_stop = @canyon.next_stop()
   action = @canyon.play(move) catch refusal {
-    @notice = :refused(refusal)
+    @news = :refused(refusal)
     return
   }
 
@@ -69,11 +113,11 @@ fn Game.play(edit self, move: Move) {
   if @plan.first() == move { @plan.remove(0) } else { @plan.clear() }
   @score = @score.after(action)
   @selected = move.handler
-  @notice = none
-  if next_stop is some(stop) and not @canyon.is_waiting(stop) { @notice = :delivered(stop) }
+  @news = none
+  if next_stop is some(stop) and not @canyon.is_waiting(stop) { @news = :delivered(stop) }
   if not @canyon.has_handler(move.handler) {
     @select_next()
-    @notice = :went_home(move.handler)
+    @news = :went_home(move.handler)
   }
 }
 
@@ -83,7 +127,7 @@ pub fn Game.select_next(edit self) {
 
   handlers = @canyon.handlers()
   @selected = handlers.first_where(id => id > @selected) else handlers.first() else return
-  @notice = none
+  @news = none
 }
 
 // Takes back the last move and its cost, and selects the handler who made it. After a restart, it
@@ -108,6 +152,7 @@ pub fn Game.undo(edit self) {
     history.earlier_moves_are_allowed(@puzzle.start, kept, made)
   }
 
+  lost_after = @lost_after
   self = Game { ..Game.new(@puzzle), hints: @hints }
   for made, move in kept {
     // None of these is refused, since each was allowed the first time.
@@ -117,7 +162,8 @@ pub fn Game.undo(edit self) {
     @play(move)
   }
 
-  (@selected, @notice) = (last.handler, none)
+  (@selected, @news) = (last.handler, none)
+  if lost_after is some(made) and made <= kept.size { @lost_after = made }
 }
 
 pub fn Game.restart(edit self) {
@@ -142,7 +188,7 @@ pub fn restart_loses_nothing(game: Game) -> Bool {
 }
 
 // Makes the next move of a best solution from here, or says why it can't.
-pub fn Game.hint(edit self, max_positions: Int = max_hint_positions) {
+pub fn Game.hint(edit self, max_positions: Int = max_search_positions) {
   claim @puzzle == old @puzzle
     and (old @moves).is_prefix_of(@moves)
     and @keeps_attempt_aside(old self)
@@ -151,16 +197,12 @@ pub fn Game.hint(edit self, max_positions: Int = max_hint_positions) {
   claim @moves.size - (old @moves).size <= @hints - old @hints <= 1
 
   // A key that's held down mustn't repeat a search that has just failed.
-  if @plan.is_empty() and not @notice is :stuck | :too_tangled {
-    match solver.solve(@canyon, max_positions) {
-      :solved(moves) => @plan = moves
-      :impossible => @notice = :stuck
-      :gave_up => @notice = :too_tangled
-    }
-  }
-
+  if @news is :too_tangled { return }
+  @look_ahead(max_positions)
   if @plan.first() is some(move) {
     @hints += 1
     @play(move)
+  } else if @lost_after is none and not @canyon.is_clear() {
+    @news = :too_tangled
   }
 }

@@ -26,15 +26,15 @@ test "steps and ties are counted, and refusals and untying aren't" {
   var game = game_of(sample([0], [2]))
   game.press("<>>1><<v")
   expect game.score == Score { steps: 4, knots: 1 } and game.score.points() == 9
-  expect game.notice == :refused(:no_ramp)
+  expect game.notice() == :refused(:no_ramp)
 }
 
 test "the selection goes round the handlers, and leaves one who has gone home" {
   var game = game_of(sample([0], [2]))
   game.press("  >>^> <<<<<<<")
-  expect game.notice == :went_home(2) and game.selected == carrier
+  expect game.notice() == :went_home(2) and game.selected == carrier
   game.press(" >>")
-  expect game.notice == :delivered(0)
+  expect game.notice() == :delivered(0)
   game.press(">> ")
   expect game.canyon.is_clear() and game.score == game.puzzle.par
 }
@@ -156,13 +156,34 @@ test "a hint still counts after it's undone" {
   expect game.hints == 1 and game.score == Score {}
 }
 
-test "a hint says when there's no way through" {
-  // The mail is in the wrong order, and the climber who could have helped to sort it goes home.
+// The mail is in the wrong order, and the climber who could help to sort it is a step from home.
+fn almost_lost() -> Game {
   trail = Trail { length: 10, ledges: [ledge(:wall, 3, 5, :uphill_end)], stops: [6, 8] }
   var game = game_of(Canyon.new(trail, Lineup { mail: [0, 1], climbers: [0] }))
-  game.press("^>> <<<<<<<<<")
+  game.press("^>> <<<<<<<<")
+  game
+}
+
+test "a hint says when there's no way through" {
+  var game = almost_lost()
+  game.press("<")
   game.hint()
-  expect game.notice == :stuck
+  expect game.notice() == :stuck
+}
+
+test "a search that gives up announces nothing, and what a hint then finds stays" {
+  var game = almost_lost()
+  game.command(:walk(:uphill), max_positions: 1)
+  expect game.notice() == :went_home(3)
+  game.hint()
+  expect game.notice() == :stuck and game.hints == 0
+  for key in "< 1uu".chars {
+    game.press("{key}")
+    expect game.notice() == :stuck
+  }
+
+  game.undo()
+  expect game.notice() is none
 }
 
 fn Game.says_no_way(self) -> Bool { wording.status(self).starts_with("There's no way through") }
@@ -202,5 +223,5 @@ test "a hint that gives up changes nothing" {
   var game = game_of(sample([1, 0], [2]))
   game.press("21")
   game.hint(max_positions: 10)
-  expect game.notice == :too_tangled and game.moves.size == 2 and game.hints == 0
+  expect game.notice() == :too_tangled and game.moves.size == 2 and game.hints == 0
 }

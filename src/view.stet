@@ -47,6 +47,11 @@ fn show_app(edit app: App) {
   })
 
   if edit app.game is some(game) {
+    ui.intercept_keys(_ => {
+      game.recall_dead_end()
+      false
+    })
+
     show_game(game)
     if not game.canyon.is_clear() { move_keys(edit game) }
     if ui.is_pressed(:char('u'), help: "undo") or ui.is_pressed(:backspace) { game.undo() }
@@ -93,8 +98,8 @@ fn show_game(game: Game) {
 }
 
 fn status_style(game: Game) -> Style {
-  if game.notice is :refused(_) | :stuck | :too_tangled { return Style { color: :red } }
-  if game.notice is :delivered(_) | :went_home(_) { return Style { color: :green, bold: true } }
+  if game.notice() is :refused(_) | :stuck | :too_tangled { return Style { color: :red } }
+  if game.notice() is :delivered(_) | :went_home(_) { return Style { color: :green, bold: true } }
   Style {}
 }
 
@@ -115,16 +120,21 @@ fn choices(game: Game) -> List<Run> {
 }
 
 fn move_keys(edit game: Game) {
+  if ui.is_pressed(:tab, help: "switch") or ui.is_pressed(:char(' ')) { game.select_next() }
+  if ui.is_pressed(:char('h'), help: "hint") { return game.hint() }
+  if pressed_command() is some(command) { game.command(command) }
+}
+
+fn pressed_command() -> Command? {
   for arrow in Arrow.all {
-    if ui.is_pressed(arrow.key) { game.command(arrow.command) }
+    if ui.is_pressed(arrow.key) { return arrow.command }
   }
 
   for rope in u8(1)..=9 {
-    if ui.is_pressed(:char(Char('0' + rope))) { game.command(:untie(rope)) }
+    if ui.is_pressed(:char(Char('0' + rope))) { return :untie(rope) }
   }
 
-  if ui.is_pressed(:tab, help: "switch") or ui.is_pressed(:char(' ')) { game.select_next() }
-  if ui.is_pressed(:char('h'), help: "hint") { game.hint() }
+  none
 }
 
 fn trail_keys(edit app: App) {

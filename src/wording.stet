@@ -21,7 +21,7 @@ pub fn action_label(canyon: Canyon, handler: Id, action: Action) -> Text {
 // Says what has just happened, or else what to do next.
 pub fn status(game: Game) -> Text {
   if game.canyon.is_clear() { return verdict(game) }
-  notice = game.notice else return goal(game.canyon)
+  notice = game.notice() else return goal(game.canyon)
   match notice {
     :refused(refusal) => refusal.message
     :delivered(stop) => "Delivered! Mule {stop_letter(stop)} stays at the stop for its oats."
