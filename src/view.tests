@@ -194,6 +194,28 @@ test "p doesn't stop at the trail that's on the screen" {
   expect player.shows(:meeting, 2, "Score 0") and player.tap("p") == first
 }
 
+test "n passes over the same puzzle, and p goes back to the one that was left" {
+  set_time_limit(120s)
+  (level, from, old_par, to, new_par) =
+    each((Level.meeting, u32(27), 17, u32(29), 13), (Level.strings, u32(70), 25, u32(72), 29))
+  var player = Player.new(level, number: from)
+  expect player.shows(level, from, "Par {old_par}")
+  for _ in 0..2 {
+    _ = player.press("n")
+    expect player.shows(level, to, "Par {new_par}")
+    _ = player.tap("p")
+    expect player.shows(level, from, "Par {old_par}")
+  }
+}
+
+test "Enter passes over the same puzzle at the last level" {
+  set_time_limit(120s)
+  var player = Player.new(:knotty, number: 394)  // 395 has the same ledges, drawn in another order.
+  while not player.game().canyon.is_clear() { _ = player.press("h") }
+  _ = player.press("\r")
+  expect player.shows(:knotty, 396, "Score 0")
+}
+
 test "the line of keys fits the smallest window, and lists p" {
   var player = Player.new(:meeting, (min_columns, min_rows))
   screen = player.tap(each("", "h".repeat(13), "n"))
