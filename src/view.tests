@@ -216,6 +216,33 @@ test "Enter passes over the same puzzle at the last level" {
   expect player.shows(:knotty, 396, "Score 0")
 }
 
+// All that's below the heading, when the program is started on this trail.
+fn picture_of(level: Level, number: u32) -> Text {
+  var player = Player.new(level, number: number)
+  player.screen().cut('\n').1 else panic("there's more than a heading")
+}
+
+test "n lands on the next number that looks any different" {
+  set_time_limit(120s)
+  (level, first, last) = each(
+    (Level.meeting, u32(1), u32(100)),
+    (Level.meeting, u32(1425), u32(1432)),  // Three in a row are the same.
+    (Level.squeeze, u32(140), u32(150)),    // Two list the same ledges in different orders.
+  )
+  var player = Player.new(level, number: first)
+  var passed_over = 0
+  while player.app.number < last {
+    from = player.app.number
+    var to = from + 1
+    while picture_of(level, to) == picture_of(level, from) { to += 1 }
+    _ = player.press("n")
+    expect player.trail() == (level, to) and player.game() == Game.new(generate(level, to))
+    passed_over += to - from - 1
+  }
+
+  expect passed_over > 0
+}
+
 test "the line of keys fits the smallest window, and lists p" {
   var player = Player.new(:meeting, (min_columns, min_rows))
   screen = player.tap(each("", "h".repeat(13), "n"))
