@@ -35,7 +35,7 @@ If a delivery or a handler's going home leaves no way through, the game says so 
 | Tab, Space | Switch to the next handler |
 | u, r | Undo, restart. Until the next move, u takes back a restart too |
 | h | Hint: make the next move of a best solution from here |
-| n, +, - | New trail, harder level, easier level |
+| n, +, - | New trail, harder level, easier level. n passes over a number that gives the same puzzle again |
 | p | Go back to the trail that you last left, and then further back |
 | Enter | Go on from a trail that's clear |
 | ?, q | Show the rules, quit |

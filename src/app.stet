@@ -2,6 +2,7 @@
 import ./game { Game }
 import ./generator { Scout }
 import ./level { Level }
+import ./puzzle { Puzzle }
 
 type TrailId { level: Level, number: u32 }
 
@@ -12,6 +13,8 @@ pub type App {
   pub game: Game? = none,
   pub is_showing_rules: Bool = false,
   scout: Scout,
+  // The player asked for a new trail, and not for this number, so a repeat won't do.
+  wants_new: Bool = false,
   // The game on every other trail that has shown. They're frozen because each event copies the App.
   kept: Map<TrailId, Frozen<Game>> = Map(),
   // The trails to go back through, with the latest last. Each of them has shown.
@@ -41,14 +44,26 @@ pub fn App.scout_on(edit self) {
   proved require @game is none
   claim @keeps_every_game(old self)
 
-  if @scout.try_next() is some(puzzle) { @game = Game.new(puzzle) }
+  puzzle = @scout.try_next() else return
+  if @wants_new and @is_repeat(puzzle) { @next_trail() } else { @game = Game.new(puzzle) }
 }
 
-// After the last trail number comes the first.
+// Returns whether this is the puzzle that was last shown. During scouting, that's on the trail that
+// was last left.
+fn App.is_repeat(self, puzzle: Puzzle) -> Bool {
+  if @game is some(game) { return puzzle.is_same_as(game.puzzle) }
+  @way_back.last() is some(trail) and puzzle.is_same_as(@kept[trail].puzzle)
+}
+
+// Passes over repeats, here if they've shown before, and otherwise as they're scouted. After the
+// last trail number comes the first.
 pub fn App.next_trail(edit self) {
   claim @keeps_every_game(old self)
 
-  @leave_for(TrailId { level: @level, number: @number +% 1 })
+  var next = TrailId { level: @level, number: @number +% 1 }
+  while @kept.get(next) is some(game) and @is_repeat(game.puzzle) { next.number +%= 1 }
+  @leave_for(next)
+  @wants_new = true
 }
 
 // Does nothing if there's no such level.
@@ -85,6 +100,6 @@ fn App.leave_for(edit self, trail: TrailId) {
 fn App.go_to(edit self, trail: TrailId) {
   if @game.take() is some(game) { @kept[@here()] = Frozen.of(game) }
   (@level, @number) = (trail.level, trail.number)
-  @scout = Scout.new(@level, @number)
+  (@scout, @wants_new) = (Scout.new(@level, @number), false)
   if @kept.swap_remove(trail) is some(game) { @game = game.value }
 }

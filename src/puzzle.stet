@@ -26,6 +26,15 @@ pub fn Puzzle.checked(take start: Canyon, take solution: List<Move>) -> Puzzle? 
   Puzzle { start, solution, par }
 }
 
+// Returns whether a player would see no difference. The order of a trail's ledges doesn't show.
+pub fn Puzzle.is_same_as(self, other: Puzzle) -> Bool {
+  (mine, theirs) = (@start.trail, other.start.trail)
+  @start.walkers == other.start.walkers
+    and mine.length == theirs.length
+    and mine.stops == theirs.stops
+    and Set.of(mine.ledges) == Set.of(theirs.ledges)
+}
+
 // Returns the score of these moves, if each is allowed and together they clear the canyon.
 fn replay(start: Canyon, moves: [Move]) -> Score? {
   claim if result is some(total) { is_solved_by(start, moves, total) }

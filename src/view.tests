@@ -216,6 +216,29 @@ test "Enter passes over the same puzzle at the last level" {
   expect player.shows(:knotty, 396, "Score 0")
 }
 
+test "a repeat can still be reached by its level and number, and n still passes over it" {
+  var player = Player.new(:meeting, number: 27)
+  _ = if each(true, false) { player.press_slowly("+n-") } else { player.press("n+-") }
+  expect player.shows(:meeting, 28, "Par 17")
+  _ = player.press(">")
+  while player.trail() != (Level.meeting, u32(27)) { _ = player.tap("p") }
+  _ = player.press("n")
+  expect player.shows(:meeting, 29, "Par 13")
+  _ = player.press_slowly("p+n-")
+  expect player.shows(:meeting, 28, "Steps 1")
+}
+
+test "n during scouting still passes over the puzzle that was last shown" {
+  var player = Player.new(:meeting, number: 1427)
+  _ = player.press("nn")
+  expect player.shows(:meeting, 1430, "Score 0")
+}
+
+test "the rules stay open while a repeat is passed over" {
+  var player = Player.new(:meeting, number: 27)
+  expect player.press("n?").contains("Rules of the trail") and player.app.number == 29
+}
+
 // All that's below the heading, when the program is started on this trail.
 fn picture_of(level: Level, number: u32) -> Text {
   var player = Player.new(level, number: number)
