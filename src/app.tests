@@ -1,0 +1,81 @@
+import random
+import ./generator { generate }
+
+type Step = new | other_level | back | hint | wait
+
+// A player's own record of a tour, which goes by the ticket's words and not by the App's fields.
+type Diary {
+  at: TrailId,
+  hints: Map<TrailId, Int> = Map(),  // for each trail that has shown
+  left: List<TrailId> = [],
+  last_shown: Puzzle? = none,
+  wants_new: Bool = false,
+}
+
+fn Diary.leave_for(edit self, trail: TrailId, wants_new: Bool) {
+  if @hints.has(@at) { @left.push(@at) }
+  (@at, @wants_new) = (trail, wants_new)
+}
+
+fn Diary.go_back(edit self) {
+  while @left.pop() is some(trail) {
+    if trail == @at { continue }
+    (@at, @wants_new) = (trail, false)
+    return
+  }
+}
+
+// A trail shows at once if it has before, and otherwise only if the player waits for it.
+fn Diary.look(edit self, waits: Bool) {
+  while waits or @hints.has(@at) {
+    puzzle = generate(@at.level, @at.number)
+    if @wants_new and @last_shown is some(shown) and shown.is_same_as(puzzle) {
+      @at.number += 1
+      continue
+    }
+
+    _ = @hints.get_or_insert(@at, 0)
+    (@last_shown, @wants_new) = (puzzle, false)
+    return
+  }
+}
+
+test "a tour agrees with a diary, even when keys come during scouting" (seed: Int) {
+  set_time_limit(120s)
+
+  // At level 1, trails 1427 to 1429 are the same.
+  var rng = random.new(seed), app = App.new(:meeting, 1426), diary = Diary { at: app.here() }
+  for _ in 0..40 {
+    step = Step.all[rng.below(Step.all.size)]
+    match step {
+      :new => {
+        app.next_trail()
+        diary.leave_for(TrailId { ..diary.at, number: diary.at.number + 1 }, wants_new: true)
+      }
+      :other_level => {
+        (change, level) = if app.level is :meeting {
+          (1, Level.squeeze)
+        } else {
+          (-1, Level.meeting)
+        }
+
+        app.change_level(change)
+        diary.leave_for(TrailId { ..diary.at, level }, wants_new: false)
+      }
+      :back => {
+        app.go_back()
+        diary.go_back()
+      }
+      :hint => if edit app.game is some(game) and not game.canyon.is_clear() {
+        game.hint()
+        diary.hints.increment(diary.at)
+      }
+      :wait => while app.game is none { app.scout_on() }
+    }
+
+    diary.look(waits: step is :wait)
+    expect app.here() == diary.at
+    expect app.game?.hints == diary.hints.get(diary.at)
+    expect app.game?.moves.size == diary.hints.get(diary.at)
+  }
+}
