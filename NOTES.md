@@ -32,6 +32,6 @@ None.
 - A hint gives up on a position that would take more than about a second to solve, and says so.
 - Par earns three stars, up to half as much again earns two, and any other finish earns one.
 - A level and a trail number always give the same trail. Finding one usually takes under a second, but ten or more for a few at level 6. Meanwhile the player can quit, read the rules, go back or choose another trail, and other keys are ignored.
-- n, and Enter at level 7, pass over each number whose ledges, ramps, stops and starting line-up are those of the puzzle last shown, even one that has an attempt kept. +, - and `--trail` pass over nothing.
+- n, and Enter at level 7, pass over each number whose ledges, ramps, stops and starting line-up are those of the puzzle last shown, even one that has an attempt kept. +, - and `--trail` pass over nothing, so they still lead to it.
 - Each trail, by level and number, keeps its attempt until the player quits, and shows at once as it was left. Nothing is written to disk.
 - p goes back through the trails that were left by n, +, - or Enter, and does nothing at the first. It passes over a trail that was left before it showed. So after a quick + and -, it goes to the trail before the one on the screen.

@@ -58,6 +58,10 @@ That fair moves are made, and that nobody waits, is proved only for trails whose
 - The position and the score are those of the moves that haven't been undone, played from the start.
 - The score has a step for each move in which anyone changed spots, a knot for each in which a loose mule was tied on, and nothing else. A step is 1 point and a knot 5.
 - Undo takes back just the last move, and restart all of them. Neither takes back the count of hints. A hint makes at most one move, and is counted if it does.
+- A restart with no moves made changes nothing. After any other, undo brings the game back as it was, and only a move gives that up.
+- A dead end is only reported if a search, from this position or an earlier one of this attempt, answered that there's no way through, and didn't just give up. That the search is right is only tested.
+
+**Proved of changing trails** (src/app.stet): scouting, and going to a new trail, to another level, onward or back, leave the game on every trail as it was, with its moves, score, selection and count of hints. Which trail they go to is only tested.
 
 These are about calls that return. They don't say that a search for a trail or a hint ends, and they stop short of the keyboard and the screen.
 
@@ -67,5 +71,7 @@ These are about calls that return. They don't say that a search for a trail or a
 
 **Only tested:**
 - That par can't be beaten, that a hint's move is a best one, and that a dead end really is one. Of the solver, it's only proved that its list of moves to try leaves out no fair one. test/par.stet compares par with a plain search on 55 real trails, from all seven levels. src/solver.tests checks the solver's shortcuts in every position of four small canyons, and its answers in a sample of those.
+- That a dead end is announced at once, and for as long as it lasts. src/game.tests compares that with a plain search after every move in three small canyons.
+- Where n, p, +, - and Enter lead, and which puzzles count as the same.
 - That the generator finds a trail of its level's kind, and that a number always gives the same one.
 - Which key gives which command, who is selected, the stars, the messages and the picture.
