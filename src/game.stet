@@ -1,4 +1,5 @@
 // One player's attempt at one trail. This module knows nothing about the screen.
+import ./bests { Bests }
 import ./canyon { Canyon, Command, Move, Refusal }
 import ./history { Progress, reached }
 import ./puzzle { Puzzle }
@@ -26,6 +27,8 @@ pub type Game {
   lost_after: Size? = none,
   // Undoing and restarting don't take back a hint, since the player has seen it.
   pub readonly hints: Int = 0,
+  // Nor do they take back a clear.
+  pub readonly bests: Bests = Bests {},
   // A best way on from here, or empty if none is known. It saves searching again for each hint.
   plan: List<Move>,
   // The attempt that a restart put aside, which undo brings back until a move is made.
@@ -46,6 +49,7 @@ spec fn is_dead_end(start: Canyon, moves: [Move]) -> Bool {
 
 pub fn Game.new(take puzzle: Puzzle) -> Game {
   claim result.puzzle == puzzle and result.moves.is_empty() and result.hints == 0
+  claim result.bests == Bests {}
 
   Game { canyon: puzzle.start, plan: puzzle.solution, puzzle }
 }
@@ -76,9 +80,25 @@ spec fn Game.keeps_attempt_aside(self, earlier: Game) -> Bool {
   @moves.size > earlier.moves.size or @before_restart == earlier.before_restart
 }
 
+// Only a move that clears the trail can change a best, and it counts with the score that it made.
+spec fn Game.has_earned_bests(self, earlier: Game) -> Bool {
+  if @moves.size > earlier.moves.size and @canyon.is_clear() {
+    @bests.takes_in(earlier.bests, @score, @hints)
+  } else {
+    @bests == earlier.bests
+  }
+}
+
+// No best has got worse, and none has been called unaided with a hint on the count.
+spec fn Game.keeps_bests_honest(self, earlier: Game) -> Bool {
+  @bests.are_no_worse_than(earlier.bests)
+    and (@hints == 0 or @bests.unaided == earlier.bests.unaided)
+}
+
 pub fn Game.command(edit self, command: Command, max_positions: Int = max_search_positions) {
   claim @moves == (old self).moves_with(Move { handler: old @selected, command })
   claim @puzzle == old @puzzle and @hints == old @hints and @keeps_attempt_aside(old self)
+  claim @has_earned_bests(old self) and @keeps_bests_honest(old self)
 
   @play(Move { handler: @selected, command })
 
@@ -101,6 +121,7 @@ fn Game.look_ahead(edit self, max_positions: Int) {
 fn Game.play(edit self, move: Move) {
   claim @moves == (old self).moves_with(move)
   claim @puzzle == old @puzzle and @hints == old @hints and @keeps_attempt_aside(old self)
+  claim @has_earned_bests(old self)
 
   next_stop = @canyon.next_stop()
   action = @canyon.play(move) catch refusal {
@@ -112,6 +133,7 @@ fn Game.play(edit self, move: Move) {
   @moves.push(move)
   if @plan.first() == move { @plan.remove(0) } else { @plan.clear() }
   @score = @score.after(action)
+  if @canyon.is_clear() { @bests = @bests.after_clear(@score, @hints) }
   @selected = move.handler
   @news = none
   if next_stop is some(stop) and not @canyon.is_waiting(stop) { @news = :delivered(stop) }
@@ -124,6 +146,7 @@ fn Game.play(edit self, move: Move) {
 pub fn Game.select_next(edit self) {
   claim @moves == old @moves
   claim @puzzle == old @puzzle and @hints == old @hints and @keeps_attempt_aside(old self)
+  claim @bests == old @bests
 
   handlers = @canyon.handlers()
   @selected = handlers.first_where(id => id > @selected) else handlers.first() else return
@@ -134,15 +157,15 @@ pub fn Game.select_next(edit self) {
 // takes back the restart instead.
 pub fn Game.undo(edit self) {
   claim if old @before_restart is some(attempt) {
-    self == Game { ..attempt.value, hints: @hints }
+    self == Game { ..attempt.value, hints: @hints, bests: @bests }
   } else {
     @moves == (old @moves)[..max((old @moves).size - 1, 0)]
   }
 
-  claim @puzzle == old @puzzle and @hints == old @hints
+  claim @puzzle == old @puzzle and @hints == old @hints and @bests == old @bests
 
   if @before_restart.take() is some(attempt) {
-    self = Game { ..attempt.value, hints: @hints }
+    self = Game { ..attempt.value, hints: @hints, bests: @bests }
     return
   }
 
@@ -152,7 +175,7 @@ pub fn Game.undo(edit self) {
     history.earlier_moves_are_allowed(@puzzle.start, kept, made)
   }
 
-  lost_after = @lost_after
+  (lost_after, bests) = (@lost_after, @bests)
   self = Game { ..Game.new(@puzzle), hints: @hints }
   for made, move in kept {
     // None of these is refused, since each was allowed the first time.
@@ -162,18 +185,23 @@ pub fn Game.undo(edit self) {
     @play(move)
   }
 
-  (@selected, @news) = (last.handler, none)
+  (@selected, @news, @bests) = (last.handler, none, bests)
   if lost_after is some(made) and made <= kept.size { @lost_after = made }
 }
 
 pub fn Game.restart(edit self) {
   claim @moves.is_empty()
   claim if (old @moves).is_empty() { self == old self }
-  claim @puzzle == old @puzzle and @hints == old @hints
+  claim @puzzle == old @puzzle and @hints == old @hints and @bests == old @bests
 
   if @moves.is_empty() { return }
   attempt = Frozen.of(self)
-  self = Game { ..Game.new(attempt.puzzle), hints: attempt.hints, before_restart: attempt }
+  self = Game {
+    ..Game.new(attempt.puzzle),
+    hints: attempt.hints,
+    bests: attempt.bests,
+    before_restart: attempt,
+  }
 }
 
 // A slip onto the restart key costs nothing, in any game. This is a function, which nothing calls,
@@ -195,6 +223,7 @@ pub fn Game.hint(edit self, max_positions: Int = max_search_positions) {
 
   // A hint makes at most one move, and never without being counted.
   claim @moves.size - (old @moves).size <= @hints - old @hints <= 1
+  claim @has_earned_bests(old self) and @keeps_bests_honest(old self)
 
   // A key that's held down mustn't repeat a search that has just failed.
   if @news is :too_tangled { return }

@@ -83,6 +83,7 @@ fn show_game(game: Game) {
   ui.row(() => {
     ui.label("Steps {score.steps} · Knots {score.knots} · Score {score.points()}")
     ui.spacer()
+    if game.bests.overall is some(best) { ui.label("Best {best.points()} · ") }
     ui.label("Par {game.puzzle.par.points()}")
   })
 

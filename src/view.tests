@@ -329,6 +329,28 @@ test "the verdict counts the hints from an earlier visit" {
   expect back.contains("Steps 5")
 }
 
+// This clears level 1, trail 1 with Score 13.
+const par_keys = ">>>\t<v<<\t>>>><<"
+
+test "a best shows at the top, and outlasts undo, restart and a worse clear" {
+  var player = Player.new(:meeting)
+  expect not player.press("><").contains("Best")
+  expect player.press(par_keys).contains("Best 15 · Par 13")
+  expect player.press("u").contains("Score 14") and player.screen().contains("Best 15 · Par 13")
+  expect player.press("r").contains("Best 15 · Par 13")
+  screen = player.press("><".repeat(4) + par_keys)
+  expect screen.contains("Score 21") and screen.contains("★ ☆ ☆")
+  expect screen.contains("Best 15 · Par 13")
+  expect player.press("ru").contains("Best 15 · Par 13")
+  expect player.press("r" + par_keys).contains("Best 13 · Par 13")
+}
+
+test "a clear isn't unaided after a hint, even one that was undone or made the last move" {
+  var player = Player.new(:meeting)
+  _ = player.press(each("hu" + par_keys, "hr" + par_keys, par_keys.trim_suffix("<") + "h"))
+  expect player.screen().contains("Best 13") and player.game().bests.unaided is none
+}
+
 const no_way = "There's no way through from here. Undo, or restart."
 
 // Mae goes home at the last key, and Rosa can then never fetch her mule.
