@@ -1,6 +1,7 @@
 // One player's attempt at one trail. This module knows nothing about the screen.
 import ./bests { Bests }
 import ./canyon { Canyon, Command, Move, Refusal }
+import ./entry { Attempt, Entry }
 import ./history { Progress, reached }
 import ./puzzle { Puzzle }
 import ./score { Score }
@@ -35,7 +36,9 @@ pub type Game {
   before_restart: Frozen<Game>? = none,
 }
   claim reached(@puzzle.start, @moves) == some(Progress { canyon: @canyon, score: @score })
-  claim if @before_restart is some(attempt) { @moves.is_empty() and attempt.puzzle == @puzzle }
+  claim if @before_restart is some(attempt) {
+    @moves.is_empty() and not attempt.moves.is_empty() and attempt.puzzle == @puzzle
+  }
   claim @news != :stuck
   claim if @lost_after is some(made) {
     made <= @moves.size and is_dead_end(@puzzle.start, @moves[..made])
@@ -171,22 +174,33 @@ pub fn Game.undo(edit self) {
 
   var kept = copy @moves
   last = kept.pop() else return
-  prove every made in 0..=kept.size { reached(@puzzle.start, kept[..made]) is not none } by {
-    history.earlier_moves_are_allowed(@puzzle.start, kept, made)
-  }
-
-  (lost_after, bests) = (@lost_after, @bests)
-  self = Game { ..Game.new(@puzzle), hints: @hints }
-  for made, move in kept {
-    // None of these is refused, since each was allowed the first time.
-    invariant @moves == kept[..made]
-
-    prove @moves + [move] == kept[..made + 1]
-    @play(move)
-  }
-
-  (@selected, @news, @bests) = (last.handler, none, bests)
+  lost_after = @lost_after
+  self = Game { ..Game.replayed(@puzzle, kept), hints: @hints, bests: @bests }
+  (@selected, @news) = (last.handler, none)
   if lost_after is some(made) and made <= kept.size { @lost_after = made }
+}
+
+// A new game with these moves made in it, apart from any that are refused.
+fn Game.replayed(puzzle: Puzzle, moves: [Move]) -> Game {
+  spec are_allowed = reached(puzzle.start, moves) is not none
+  claim result.puzzle == puzzle and result.lost_after is none and result.before_restart is none
+  claim if are_allowed { result.moves == moves }
+
+  prove every made in 0..=moves.size {
+    if are_allowed { reached(puzzle.start, moves[..made]) is not none }
+  } by {
+    if are_allowed { history.earlier_moves_are_allowed(puzzle.start, moves, made) }
+  }
+
+  var game = Game.new(copy puzzle)
+  for made, move in moves {
+    invariant if are_allowed { game.moves == moves[..made] }
+
+    prove if are_allowed { game.moves + [move] == moves[..made + 1] }
+    game.play(move)
+  }
+
+  game
 }
 
 pub fn Game.restart(edit self) {
@@ -234,4 +248,64 @@ pub fn Game.hint(edit self, max_positions: Int = max_search_positions) {
   } else if @lost_after is none and not @canyon.is_clear() {
     @news = :too_tangled
   }
+}
+
+fn Game.attempt(self) -> Attempt {
+  Attempt { moves: @moves, selected: @selected, lost_after: @lost_after }
+}
+
+pub fn Game.entry(self) -> Entry {
+  Entry {
+    par: @puzzle.par,
+    attempt: @attempt(),
+    before_restart: @before_restart.map(aside => aside.value.attempt()),
+    is_clear: @canyon.is_clear(),
+    hints: @hints,
+    bests: @bests,
+  }
+}
+
+// Takes up a game from an earlier run. Returns none if the entry can't have come from this puzzle.
+pub fn Game.resume(puzzle: Puzzle, entry: Entry) -> Game? {
+  claim if result is some(game) { game.hints == entry.hints and game.bests == entry.bests }
+
+  if entry.par != puzzle.par { return none }
+  played = try Game.at_end_of(puzzle, entry.before_restart else entry.attempt)
+  var game = Game { ..played, hints: entry.hints, bests: entry.bests }
+  if entry.before_restart is not none {
+    game.restart()
+    game.select(entry.attempt.selected)
+  }
+
+  game
+}
+
+fn Game.at_end_of(puzzle: Puzzle, attempt: Attempt) -> Game? {
+  var game = Game.replayed(puzzle, attempt.moves)
+  if game.moves != attempt.moves { return none }
+  game.select(attempt.selected)
+
+  // A file's word isn't taken for a dead end. The search that found it finds it again.
+  if attempt.lost_after is some(made) and made <= game.moves.size {
+    lost = Game.replayed(puzzle, game.moves[..made])
+    if solver.solve(lost.canyon, max_search_positions) is :impossible { game.lost_after = made }
+  }
+
+  game
+}
+
+fn Game.select(edit self, handler: Id) {
+  if @canyon.has_handler(handler) { @selected = handler }
+  @news = none
+}
+
+// Quitting costs nothing, in any game. Like `restart_loses_nothing`, this is only here to be
+// proved.
+pub fn resuming_loses_nothing(game: Game) -> Bool {
+  claim result
+
+  resumed = Game.resume(game.puzzle, game.entry()) else return false
+  (resumed.moves, resumed.canyon, resumed.score) == (game.moves, game.canyon, game.score)
+    and (resumed.hints, resumed.bests) == (game.hints, game.bests)
+    and resumed.before_restart?.moves == game.before_restart?.moves
 }

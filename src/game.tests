@@ -211,6 +211,7 @@ test "the player is told of a dead end just when there is one, in every position
       expect next.says_no_way() == dead_ends.has(stances(choice.next))
       if seen.has(stances(choice.next)) { continue }
 
+      expect next.resumed().says_no_way() == next.says_no_way()
       seen.add(stances(choice.next))
       games.push_back(next)
       next.undo()
@@ -224,4 +225,58 @@ test "a hint that gives up changes nothing" {
   game.press("21")
   game.hint(max_positions: 10)
   expect game.notice() == :too_tangled and game.moves.size == 2 and game.hints == 0
+}
+
+fn Game.resumed(self) -> Game {
+  Game.resume(@puzzle, @entry()) else panic("its own entry fits")
+}
+
+test "a resumed game is as it was left, and stays so through every undo" (seed: Int) {
+  set_time_limit(120s)
+  var rng = random.new(seed), game = each(Game.new(generate(:meeting, 1)), almost_lost())
+  for _ in 0..rng.below(60) {
+    match rng.below(20) {
+      0 => game.restart()
+      1..=9 => game.hint()
+      else => game.press("{rng.choice("<<<>>^v1 u".char_list()) else panic("there are keys")}")
+    }
+  }
+
+  var resumed = game.resumed()
+  for _ in 0..=game.moves.size + 2 {
+    expect resumed.entry() == game.entry()
+    expect resumed.canyon == game.canyon and resumed.score == game.score
+    resumed.undo()
+    game.undo()
+  }
+}
+
+test "a dead end that a restart put aside is resumed with it" {
+  var game = almost_lost()
+  game.press("<<")
+  game.restart()
+  game.select_next()
+  var resumed = game.resumed()
+  expect resumed.notice() is none and resumed.selected == 3
+  resumed.undo()
+  expect resumed.notice() == :stuck
+}
+
+test "an entry that calls a position a dead end isn't believed" {
+  game = almost_lost()
+  var entry = game.entry()
+  entry.attempt.lost_after = each(0, game.moves.size, 999)
+  expect Game.resume(game.puzzle, entry)?.entry() == game.entry()
+}
+
+test "an entry with a refused move or another par isn't resumed" {
+  game = almost_lost()
+  var entry = game.entry()
+  if each(true, false) {
+    entry.attempt.moves.push(Move { handler: 77, command: :walk(:uphill) })
+  } else {
+    entry.par.steps += 1
+  }
+
+  expect Game.resume(game.puzzle, entry) is none
 }
