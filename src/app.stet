@@ -2,9 +2,8 @@
 import ./game { Game }
 import ./generator { Scout }
 import ./level { Level }
+import ./logbook { Logbook, TrailId }
 import ./puzzle { Puzzle }
-
-type TrailId { level: Level, number: u32 }
 
 // `game` is none while the trail is being scouted, which can take several seconds.
 pub type App {
@@ -12,7 +11,12 @@ pub type App {
   pub readonly number: u32,
   pub game: Game? = none,
   pub is_showing_rules: Bool = false,
+  pub readonly logbook: Frozen<Logbook>,
+  // An entry didn't fit its trail, so the logbook mustn't be saved.
+  pub readonly has_found_damage: Bool = false,
   scout: Scout,
+  // The scout has found this, and its entry is yet to be resumed.
+  scouted: Puzzle? = none,
   // The player asked for a new trail, and not for this number, so a repeat won't do.
   wants_new: Bool = false,
   // The game on every other trail that has shown. They're frozen because each event copies the App.
@@ -21,20 +25,21 @@ pub type App {
   way_back: List<TrailId> = [],
 }
 
-pub fn App.new(level: Level, number: u32) -> App {
-  App { level, number, scout: Scout.new(level, number) }
+pub fn App.new(level: Level, number: u32, take logbook: Logbook = Logbook {}) -> App {
+  App { level, number, logbook: Frozen.of(logbook), scout: Scout.new(level, number) }
 }
 
-fn App.here(self) -> TrailId { TrailId { level: @level, number: @number } }
+pub fn App.here(self) -> TrailId { TrailId { level: @level, number: @number } }
 
 spec fn App.game_on(self, trail: TrailId) -> Game? {
   if trail.level == @level and trail.number == @number { return @game }
   (try @kept.get(trail)).value
 }
 
-// No trail's moves, score, selection or count of hints has been lost or changed.
+// No trail's moves, score, selection or count of hints has been lost or changed, here or in the
+// logbook.
 spec fn App.keeps_every_game(self, earlier: App) -> Bool {
-  every trail: TrailId {
+  @logbook == earlier.logbook and every trail: TrailId {
     earlier.game_on(trail) is none or @game_on(trail) == earlier.game_on(trail)
   }
 }
@@ -44,8 +49,53 @@ pub fn App.scout_on(edit self) {
   proved require @game is none
   claim @keeps_every_game(old self)
 
+  // Resuming may search too, so it has a turn of its own.
+  if @scouted.take() is some(puzzle) { return @resume(puzzle) }
   puzzle = @scout.try_next() else return
-  if @wants_new and @is_repeat(puzzle) { @next_trail() } else { @game = Game.new(puzzle) }
+  if @wants_new and @is_repeat(puzzle) {
+    @next_trail()
+  } else if @logbook.entries.has(@here()) {
+    @scouted = puzzle
+  } else {
+    @game = Game.new(puzzle)
+  }
+}
+
+fn App.resume(edit self, puzzle: Puzzle) {
+  @game = Game.resume(puzzle, @logbook.entries[@here()])
+  if @game is none { (@game, @has_found_damage) = (Game.new(puzzle), true) }
+}
+
+// Brings the logbook up to date with the trail on the screen. Call this after every event.
+pub fn App.update_logbook(edit self) {
+  spec earlier = old @logbook.entries
+  claim @game == old @game and @kept == old @kept
+  claim every trail: TrailId {
+    @logbook.entries.get(trail)
+      == if trail == @here()
+          and @game is some(game)
+          and (earlier.has(trail) or not game.moves.is_empty()) {
+            some(game.entry())
+          } else {
+            earlier.get(trail)
+          }
+  }
+
+  game = @game else return
+  (here, entry) = (@here(), game.entry())
+  if @logbook.last_shown != here {
+    @logbook.edit_value(book => { book.last_shown = here })
+  }
+
+  is_stale = if @logbook.entries.get(here) is some(held) {
+    held != entry
+  } else {
+    not game.moves.is_empty()
+  }
+
+  if is_stale {
+    @logbook.edit_value(book => { book.entries[here] = entry })
+  }
 }
 
 // Returns whether this is the puzzle that was last shown. During scouting, that's on the trail that
@@ -100,6 +150,6 @@ fn App.leave_for(edit self, trail: TrailId) {
 fn App.go_to(edit self, trail: TrailId) {
   if @game.take() is some(game) { @kept[@here()] = Frozen.of(game) }
   (@level, @number) = (trail.level, trail.number)
-  (@scout, @wants_new) = (Scout.new(@level, @number), false)
+  (@scout, @scouted, @wants_new) = (Scout.new(@level, @number), none, false)
   if @kept.swap_remove(trail) is some(game) { @game = game.value }
 }

@@ -63,6 +63,7 @@ fn show_app(edit app: App) {
   }
 
   trail_keys(edit app)
+  app.update_logbook()
   if ui.is_pressed(:char('?'), help: "rules") { app.is_showing_rules = true }
   if ui.is_pressed(:char('q'), help: "quit") { ui.quit() }
   ui.key_help()

@@ -3,11 +3,17 @@ import random
 import ./canyon { Move }
 import ./generator { generate }
 import ./level { Level }
+import ./logbook { Logbook, TrailId }
 
 type Player { app: App, session: ui.Session }
 
-fn Player.new(level: Level, size: (Int, Int) = (80, 24), number: u32 = 1) -> Player {
-  var player = Player { app: App.new(level, number), session: ui.Session.new(size) }
+fn Player.new(
+  level: Level,
+  size: (Int, Int) = (80, 24),
+  number: u32 = 1,
+  logbook: Logbook = Logbook {},
+) -> Player {
+  var player = Player { app: App.new(level, number, logbook), session: ui.Session.new(size) }
   _ = player.press("")
   player
 }
@@ -433,4 +439,95 @@ test "no keys or window size upset the view" (choices: List<u8>, columns: u8, ro
 
   player.session.resize((columns, rows))
   expect player.screen() succeeds
+}
+
+// Starts another run on the trail last shown, with nothing but this one's logbook.
+fn Player.next_day(self) -> Player {
+  trail = @app.logbook.last_shown else panic("a trail has shown")
+  Player.new(trail.level, number: trail.number, logbook: @app.logbook.value)
+}
+
+test "a trail enters the logbook with its first move, and stays" {
+  var player = Player.new(:meeting)
+  _ = player.press("\t\t<9ur")
+  expect player.app.logbook.entries.is_empty()
+  _ = player.press(each(">u", "hu", "1r"))
+  _ = player.press("n")
+  expect player.app.logbook.entries.keys() == [TrailId { level: :meeting, number: 1 }]
+}
+
+test "a trail that's left during scouting isn't the last shown, and keeps its entry" {
+  var player = Player.new(:meeting)
+  _ = player.press(">+")
+  player = player.next_day()
+  before = player.app.logbook.value
+  expect player.tap("-").contains("Scouting") and player.app.logbook.value == before
+
+  // This leaves just as the scout has found the trail, which mustn't then turn up elsewhere.
+  var scout = generator.Scout.new(:meeting, 1)
+  loop {
+    player.tick()
+    if scout.try_next() is not none { break }
+  }
+
+  expect player.screen().contains("Scouting")
+  _ = player.press("n")
+  expect player.game() == Game.new(generate(:meeting, 2))
+  expect player.app.logbook.entries == before.entries
+}
+
+test "an entry that doesn't fit its trail is damage, and the trail starts afresh" {
+  var player = Player.new(:meeting), logbook = Logbook {}
+  _ = player.press(par_keys)
+  logbook.entries[TrailId { level: :squeeze, number: 1 }] = player.game().entry()
+  player = Player.new(:meeting, logbook: logbook)
+  expect not player.app.has_found_damage
+  _ = player.press("+")
+  expect player.app.has_found_damage and player.game() == Game.new(generate(:squeeze, 1))
+}
+
+// What a player could note down of a trail: the points of each clear, and the hints taken.
+type Tally { clears: List<Int> = [], unaided: List<Int> = [], hints: Int = 0 }
+
+fn Tally.watch(edit self, key: Char, before: Game, after: Game) {
+  if key == 'u' or after.moves.size <= before.moves.size { return }
+  if key == 'h' { @hints += 1 }
+  if not after.canyon.is_clear() { return }
+  @clears.push(after.score.points())
+  if @hints == 0 { @unaided.push(after.score.points()) }
+}
+
+test "new runs change no trail, and the bests are the lowest clears that were seen" (seed: Int) {
+  set_time_limit(120s)
+  var rng = random.new(seed), player = Player.new(:meeting)
+  var tallies = Map<Level, Tally>(), left = Map<Level, Game>()
+  for _ in 0..16 {
+    level = player.app.level
+    edit tally = tallies.get_or_insert(level, Tally {})
+    keys: Text = match rng.below(8) {
+      0..=2 => "r" + "><".repeat(rng.below(4)) + par_keys
+      3 => "h".repeat(rng.below(16))
+      else => ["u", "r", ">\t", "u><<"][rng.below(4)]
+    }
+
+    for key in keys.chars {
+      before = player.game()
+      _ = player.press("{key}")
+      tally.watch(key, before, player.game())
+    }
+
+    left[level] = player.game()
+    if rng.chance(0.5) { player = player.next_day() }
+    if rng.chance(0.3) {
+      _ = player.press(if level is :meeting { "+" } else { "-" })
+    }
+
+    (game, was) = (player.game(), left.get(player.app.level) else continue)
+    expect (game.moves, game.canyon, game.score) == (was.moves, was.canyon, was.score)
+    expect game.entry().before_restart == was.entry().before_restart
+    seen = tallies[player.app.level]
+    expect game.hints == seen.hints
+    expect game.bests.overall?.points() == seen.clears.min()
+    expect game.bests.unaided?.points() == seen.unaided.min()
+  }
 }
