@@ -11,6 +11,8 @@ pub type App {
   pub readonly number: u32,
   pub game: Game? = none,
   pub is_showing_rules: Bool = false,
+  // The row that's selected, while the logbook is open.
+  pub logbook_row: Size? = none,
   pub readonly logbook: Frozen<Logbook>,
   // An entry didn't fit its trail, so the logbook mustn't be saved.
   pub readonly has_found_damage: Bool = false,
@@ -137,6 +139,16 @@ pub fn App.go_back(edit self) {
   claim @keeps_every_game(old self)
 
   if @way_back.pop() is some(trail) { @go_to(trail) }
+}
+
+pub fn App.open_logbook(edit self) { @logbook_row = @logbook.trails().find(@here()) else 0 }
+
+pub fn App.choose_from_logbook(edit self, trail: TrailId) {
+  claim @keeps_every_game(old self)
+
+  // If this very trail is being scouted, it will now do even if it's a repeat.
+  (@logbook_row, @wants_new) = (none, false)
+  if trail != @here() { @leave_for(trail) }
 }
 
 fn App.leave_for(edit self, trail: TrailId) {

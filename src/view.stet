@@ -4,6 +4,7 @@ import extra/tui { Key, Run, Style }
 import ./app { App }
 import ./canyon { Command, Move }
 import ./game { Game }
+import ./logbook_view
 import ./party { party_of }
 import ./scene
 import ./solver
@@ -20,6 +21,7 @@ const min_columns = 80
 const min_rows = 22
 
 const bold = Style { bold: true }
+const dim = Style { dim: true }
 
 // Scouting goes on as fast as it can, and keys are read between its tries.
 const scouting_period = 1ms
@@ -27,7 +29,7 @@ const scouting_period = 1ms
 // This runs again after every key or timer, so change the state only inside a handler.
 pub fn show(edit app: App) {
   ui.with_size((columns, rows) => {
-    if columns >= min_columns and rows >= min_rows { return show_app(edit app) }
+    if columns >= min_columns and rows >= min_rows { return show_app(edit app, columns) }
     ui.text(
       "The canyon needs a window of {min_columns} by {min_rows}. Enlarge it, or press q to quit."
     )
@@ -35,7 +37,7 @@ pub fn show(edit app: App) {
   })
 }
 
-fn show_app(edit app: App) {
+fn show_app(edit app: App, columns: Int) {
   // No key is read until this returns, so it never runs more than one search, or a long one.
   claim solver.solve.calls.size <= 1
   claim before solver.solve(_, max_positions) { max_positions <= 400_000 }
@@ -46,6 +48,24 @@ fn show_app(edit app: App) {
     ui.label("Level {app.level.number()}: {app.level.title} · Trail {app.number}")
   })
 
+  if app.logbook_row is some(row) {
+    logbook_view.show(edit app, row)
+    keep_scouting(edit app)
+  } else {
+    show_trail(edit app)
+  }
+
+  app.update_logbook()
+  if ui.is_pressed(:char('q')) { ui.quit() }
+  show_key_line(app, columns)
+  if app.is_showing_rules { show_rules(edit app) }
+}
+
+fn keep_scouting(edit app: App) {
+  if app.game is none and ui.every("scout", scouting_period) { app.scout_on() }
+}
+
+fn show_trail(edit app: App) {
   if edit app.game is some(game) {
     ui.intercept_keys(_ => {
       game.recall_dead_end()
@@ -54,20 +74,53 @@ fn show_app(edit app: App) {
 
     show_game(game)
     if not game.canyon.is_clear() { move_keys(edit game) }
-    if ui.is_pressed(:char('u'), help: "undo") or ui.is_pressed(:backspace) { game.undo() }
-    if ui.is_pressed(:char('r'), help: "restart") { game.restart() }
+    if ui.is_pressed(:char('u')) or ui.is_pressed(:backspace) { game.undo() }
+    if ui.is_pressed(:char('r')) { game.restart() }
   } else {
     ui.label("Scouting a trail…")
     ui.spacer()
-    if ui.every("scout", scouting_period) { app.scout_on() }
+    keep_scouting(edit app)
   }
 
   trail_keys(edit app)
-  app.update_logbook()
-  if ui.is_pressed(:char('?'), help: "rules") { app.is_showing_rules = true }
-  if ui.is_pressed(:char('q'), help: "quit") { ui.quit() }
-  ui.key_help()
-  if app.is_showing_rules { show_rules(edit app) }
+  if ui.is_pressed(:char('l')) { app.open_logbook() }
+  if ui.is_pressed(:char('?')) { app.is_showing_rules = true }
+}
+
+// `ui.key_help` would be too wide for the smallest window. This closes up its gaps to fit.
+fn show_key_line(app: App, columns: Int) {
+  keys = keys_to_list(app)
+  roomy = keys.map(((key, help)) => "{key} {help}").join("  ").char_count()
+  gap = if roomy <= columns { "  " } else { " " }
+  var runs = List<Run>()
+  for (key, help) in keys {
+    if not runs.is_empty() { runs.push(Run { text: gap }) }
+    runs.push(Run { text: key, style: bold })
+    runs.push(Run { text: " {help}", style: dim })
+  }
+
+  ui.styled_text(runs, wraps: false)
+}
+
+fn keys_to_list(app: App) -> List<(Str, Str)> {
+  var keys = List<(Str, Str)>()
+  if app.is_showing_rules { return keys }
+  if app.logbook_row is not none {
+    if not app.logbook.entries.is_empty() {
+      keys.extend([("↑ ↓ pgup pgdn", "select"), ("enter", "go there")])
+    }
+
+    return keys + [("esc l", "close"), ("q", "quit")]
+  }
+
+  if app.game is some(game) {
+    if not game.canyon.is_clear() { keys.extend([("tab", "switch"), ("h", "hint")]) }
+    keys.extend([("u", "undo"), ("r", "restart")])
+    if game.canyon.is_clear() { keys.push(("enter", "onward")) }
+  }
+
+  keys
+    + [("n", "new"), ("p", "back"), ("+ -", "level"), ("l", "log"), ("?", "rules"), ("q", "quit")]
 }
 
 fn show_rules(edit app: App) {
@@ -122,8 +175,8 @@ fn choices(game: Game) -> List<Run> {
 }
 
 fn move_keys(edit game: Game) {
-  if ui.is_pressed(:tab, help: "switch") or ui.is_pressed(:char(' ')) { game.select_next() }
-  if ui.is_pressed(:char('h'), help: "hint") { return game.hint() }
+  if ui.is_pressed(:tab) or ui.is_pressed(:char(' ')) { game.select_next() }
+  if ui.is_pressed(:char('h')) { return game.hint() }
   if pressed_command() is some(command) { game.command(command) }
 }
 
@@ -140,12 +193,10 @@ fn pressed_command() -> Command? {
 }
 
 fn trail_keys(edit app: App) {
-  if app.game is some(game) and game.canyon.is_clear() and ui.is_pressed(:enter, help: "onward") {
-    app.move_on()
-  }
+  if app.game is some(game) and game.canyon.is_clear() and ui.is_pressed(:enter) { app.move_on() }
 
-  if ui.is_pressed(:char('n'), help: "new") { app.next_trail() }
-  if ui.is_pressed(:char('p'), help: "back") { app.go_back() }
-  if ui.is_pressed(:char('+'), help: "harder") or ui.is_pressed(:char('=')) { app.change_level(1) }
+  if ui.is_pressed(:char('n')) { app.next_trail() }
+  if ui.is_pressed(:char('p')) { app.go_back() }
+  if ui.is_pressed(:char('+')) or ui.is_pressed(:char('=')) { app.change_level(1) }
   if ui.is_pressed(:char('-')) { app.change_level(-1) }
 }

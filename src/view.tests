@@ -272,10 +272,10 @@ test "n lands on the next number that looks any different" {
   expect passed_over > 0
 }
 
-test "the line of keys fits the smallest window, and lists p" {
+test "the line of keys fits the smallest window, and lists p, - and l" {
   var player = Player.new(:meeting, (min_columns, min_rows))
   screen = player.tap(each("", "h".repeat(13), "n"))
-  expect screen.trim().ends_with("n new  p back  + harder  ? rules  q quit")
+  expect screen.trim().replace("  ", " ").ends_with("n new p back + - level l log ? rules q quit")
 }
 
 // What a player could note down about a trail as they leave it.
@@ -401,7 +401,7 @@ test "a dead end outlasts hints and switches, and comes back with an undone rest
 test "a refusal hides a dead end for just one key" {
   var player = stranded_player()
   expect player.press("9").contains("This string has no rope with that number.")
-  expect player.press_slowly(each("<", "\t", "h", "+-", "np", "ru", "?q", "p", "x"))
+  expect player.press_slowly(each("<", "\t", "h", "+-", "np", "ru", "?q", "ll", "p", "x"))
     .contains(no_way)
 }
 
@@ -431,7 +431,7 @@ test "a window that's too small says so, and the game waits" {
 test "no keys or window size upset the view" (choices: List<u8>, columns: u8, rows: u8) {
   set_time_limit(120s)
   var player = Player.new(:squeeze)
-  keys = "<<<>>>^v123\t\t\rurhnp-?"
+  keys = "<<<>>>^v123\t\t\rurhnp-?l"
   for choice in choices {
     at = choice % keys.size
     expect player.press(keys[at..at + 1]).contains("Mules on the Narrow Trail")
@@ -530,4 +530,102 @@ test "new runs change no trail, and the bests are the lowest clears that were se
     expect game.bests.overall?.points() == seen.clears.min()
     expect game.bests.unaided?.points() == seen.unaided.min()
   }
+}
+
+fn squeezed(line: Str) -> Text { line.words().list().join(" ") }
+
+// The lines of the open logbook that are about a trail.
+fn Player.rows(edit self) -> List<Text> {
+  @screen().lines().map(line => squeezed(line)).filter(line => {
+    line.words().first()?.to_int() is not none and not line.contains("cleared")
+  })
+}
+
+fn Player.selected_row(edit self) -> Text {
+  frame = @session.render((edit provider) => with ui.View = edit provider { show(edit @app) })
+  squeezed(ui.highlighted_text(frame))
+}
+
+test "an empty logbook says so, and Esc, l or Enter closes it" {
+  var player = Player.new(:meeting)
+  before = player.screen()
+  expect player.press("l").contains("No trails yet.")
+  expect player.press(each("\x1b", "l", "\r")) == before
+}
+
+test "the logbook has a row for each trail, with its bests, hints and progress" {
+  var player = Player.new(:meeting)
+  expect player.press(">>l").contains("0 trails cleared · 0 stars unaided")
+  expect player.rows() == ["1 1 13 - - 0 under way"]
+  _ = player.press("lrl")
+  expect player.rows() == ["1 1 13 - - 0"]
+  expect player.press("l{"><".repeat(4)}{par_keys}l").contains("1 trail cleared · 1 star unaided")
+  expect player.rows() == ["1 1 13 21 ★☆☆ 21 ★☆☆ 0"]
+  _ = player.press("lr{"h".repeat(13)}un")
+  expect player.press("{"h".repeat(13)}l").contains("2 trails cleared · 1 star unaided")
+  expect player.rows() == ["1 1 13 13 ★★★ 21 ★☆☆ 13 under way", "1 2 13 13 ★★★ - 13"]
+  expect player.selected_row() == "1 2 13 13 ★★★ - 13"
+}
+
+test "while the logbook is open no key moves a mule, and q quits" {
+  var player = Player.new(:meeting)
+  before = player.press(">>")
+  _ = player.press("l><^v12\t hurnp+-?")
+  expect player.press("l") == before
+  _ = player.press("lq")
+  expect player.session.has_quit()
+}
+
+test "Enter goes to the selected trail and p comes back, but on this trail it only closes" {
+  var player = Player.new(:meeting)
+  first = player.press(">")
+  second = player.press_slowly("n>>")
+  expect player.press("l\r") == second
+  expect player.press("l^\r") == first
+  expect player.press("p") == second and player.press("p") == first and player.press("p") == first
+}
+
+test "the logbook opens during scouting, which goes on behind it" {
+  var player = Player.new(:meeting)
+  first = player.press(">")
+  expect player.tap("nl").contains("under way")
+  if each(true, false) {
+    expect player.tap("\r") == first
+  } else {
+    expect player.press("").contains("under way") and player.tap("l").contains("Steps 0")
+  }
+}
+
+test "a repeat that's chosen from the logbook isn't passed over" {
+  var player = Player.new(:meeting, number: 28)
+  _ = player.press(">")
+  player = Player.new(:meeting, number: 27, logbook: player.app.logbook.value)
+  _ = player.press("nl\r")
+  expect player.shows(:meeting, 28, "Steps 1")
+}
+
+test "a long logbook is in order, scrolls, and stops at its ends" {
+  set_time_limit(120s)
+  var player = Player.new(:meeting), logbook = Logbook {}
+  _ = player.press(">")
+  for number in reverse u32(0)..1000 {
+    logbook.entries[TrailId { level: :knotty, number: u32.max_value() - number }] =
+      player.game().entry()
+    logbook.entries[TrailId { level: :meeting, number: number + 1 }] = player.game().entry()
+  }
+
+  player = Player.new(:squeeze, (min_columns, min_rows), logbook: logbook)
+  _ = player.press("l^\x1b[5~")
+  expect player.selected_row().starts_with("1 1 ") and player.rows()[9].starts_with("1 10 ")
+  _ = player.press("\x1b[6~\x1b[6~")
+  row = player.app.logbook_row else panic("the logbook is open")
+  expect 30 <= row <= 36
+  expect player.selected_row().starts_with("1 {row + 1} ")
+  _ = player.press("\x1b[6~".repeat(130) + "v")
+  expect player.selected_row() == "7 4294967295 13 - - 0 under way"
+
+  // It opens with the current trail in view, however far down that is.
+  player = Player { app: App.new(:meeting, 700, logbook), session: ui.Session.new((80, 22)) }
+  _ = player.tap("l")
+  expect player.selected_row().starts_with("1 700 ")
 }

@@ -1,6 +1,7 @@
 // What the game says to the player.
 import ./canyon { Action, Canyon }
 import ./game { Game }
+import ./logbook { Logbook }
 import ./party { Party, letter_of, party_of, stop_letter }
 import ./score { Score, max_stars, points_per_knot }
 import ./walker { Id }
@@ -72,6 +73,17 @@ fn verdict(game: Game) -> Text {
   "Trail clear{help}, {over} over par. It can be done in {tally(game.puzzle.par)}."
 }
 
+pub fn totals(logbook: Logbook) -> Text {
+  (trails, stars) = (logbook.trails_cleared(), logbook.stars_unaided())
+  "{trails.with_noun("trail", "trails")} cleared · {stars.with_noun("star", "stars")} unaided"
+}
+
+pub fn best(score: Score?, par: Score) -> Text {
+  made = score else return "-"
+  stars = made.stars(par)
+  "{made.points()} {"★".repeat(stars)}{"☆".repeat(max_stars - stars)}"
+}
+
 fn tally(score: Score) -> Text {
   "{score.steps.with_noun("step", "steps")} and {score.knots.with_noun("knot", "knots")}"
 }
@@ -95,5 +107,6 @@ pub fn rules() -> Text {
     Tab   next handler    u  undo       n    new trail
     h     hint            r  restart    + -  harder or easier level
     p     back to the trail that you last left, with its moves as they were
+    l     logbook: the trails that you've played, and your best on each
     """
 }
