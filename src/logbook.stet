@@ -1,10 +1,14 @@
 // Every trail on which the player has made a move, and the one that they saw last.
+import bytes { Bytes }
 import ./entry { Entry }
 import ./level { Level }
 
 pub data TrailId { level: Level, number: u32 }
 
 pub data Logbook { entries: Map<TrailId, Entry> = Map(), last_shown: TrailId? = none }
+pub Logbook is Bytes { is_saved = true }
+
+claim every logbook: Logbook { bytes.try_decode<Logbook>(bytes.encode(logbook)) == logbook }
 
 // Lists them by level and then by number.
 pub fn Logbook.trails(self) -> List<TrailId> {
