@@ -16,6 +16,7 @@ pub type App {
   pub readonly logbook: Frozen<Logbook>,
   // An entry didn't fit its trail, so the logbook mustn't be saved.
   pub readonly has_found_damage: Bool = false,
+  has_changed_logbook: Bool = false,
   scout: Scout,
   // The scout has found this, and its entry is yet to be resumed.
   scouted: Puzzle? = none,
@@ -85,19 +86,24 @@ pub fn App.update_logbook(edit self) {
 
   game = @game else return
   (here, entry) = (@here(), game.entry())
-  if @logbook.last_shown != here {
-    @logbook.edit_value(book => { book.last_shown = here })
-  }
-
   is_stale = if @logbook.entries.get(here) is some(held) {
     held != entry
   } else {
     not game.moves.is_empty()
   }
 
-  if is_stale {
-    @logbook.edit_value(book => { book.entries[here] = entry })
-  }
+  if not is_stale and @logbook.last_shown == here { return }
+  var logbook = copy @logbook.value
+  logbook.last_shown = here
+  if is_stale { logbook.entries[here] = entry }
+  (@logbook, @has_changed_logbook) = (Frozen.of(logbook), true)
+}
+
+// Returns the logbook if it has changed since the last call.
+pub fn App.take_logbook_to_save(edit self) -> Frozen<Logbook>? {
+  if not @has_changed_logbook or @has_found_damage { return none }
+  @has_changed_logbook = false
+  @logbook
 }
 
 // Returns whether this is the puzzle that was last shown. During scouting, that's on the trail that

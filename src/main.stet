@@ -1,24 +1,30 @@
-// mules [--level N] [--trail N]
+// mules [--level N] [--trail N] [--no-save]
 //
 // Runs the puzzle on the terminal until the player quits.
 import cli
 import io
 import screen_io { ScreenIo }
+import settings
 import terminal
 import extra/term_ui as ui
 import ./app { App }
 import ./level { Level }
+import ./logbook { Logbook }
+import ./saver { Saver, Tray }
 import ./view
 
 type LevelNumber = Int where 1 <= it <= Level.all.size
 
 // Mules on the Narrow Trail: get strings of mules past each other, and deliver the mail.
 data Options {
-  level: LevelNumber = 1,  // how hard the first trail is
-  trail: u32?,             // play this trail instead of a random one
+  level: LevelNumber?,  // how hard the first trail is
+  trail: u32?,          // play this trail instead of a random one
+  no_save: Bool,        // neither read nor write the logbook
 }
 
-Options is cli.Cli { level as "--level N", trail as "--trail N" }
+Options is cli.Cli {
+  level as "--level N", trail as "--trail N", no_save as "--no-save"
+}
 
 // A random trail has a short number, so that it's easy to pass on.
 const random_trails = 10_000
@@ -26,12 +32,42 @@ const random_trails = 10_000
 // How long the program has to finish after a signal such as SIGTERM.
 const time_to_stop = 5s
 
-// Takes over the terminal, runs the view until it ends, and then puts the terminal back.
-fn run_on_screen(edit app: App) -> ui.Ending {
-  (ending, received) = terminal.full_screen(time_to_stop, screen => with ScreenIo = screen.io() {
-    ui.run(edit app, (edit draft, edit provider) => with ui.View = edit provider {
-      view.show(edit draft)
-    })
+fn first_app(options: Options, logbook: Logbook) -> App {
+  if options.level is none and options.trail is none and logbook.last_shown is some(trail) {
+    return App.new(trail.level, trail.number, logbook)
+  }
+
+  level = Level.all[(options.level else 1) - 1]
+  App.new(level, options.trail else u32(Random.below(random_trails)), logbook)
+}
+
+fn play(screen: terminal.Screen, options: Options, logbook: Logbook) -> ui.Ending {
+  var app = first_app(options, logbook)
+  with ScreenIo = screen.io() {
+    ui.run(
+      edit app,
+      ui.Options { redraw_on: saver.trouble_changed },
+      (edit draft, edit provider) => {
+        with ui.View = edit provider { view.show(edit draft, Saver.trouble()) }
+        if draft.take_logbook_to_save() is some(changed) { Saver.hand_in(changed) }
+      },
+    )
+  }
+}
+
+// Returns none if the player has no home folder.
+fn logbook_folder() -> Path? {
+  (settings.path("XDG_STATE_HOME/mules") else settings.path("HOME/.local/state/mules")) catch _ {
+    none
+  }
+}
+
+// Takes over the terminal, runs the view until it ends, and then puts the terminal back. The last
+// save comes before that, so that a second Ctrl-C can't interrupt it.
+fn run_on_screen(options: Options) -> ui.Ending {
+  (ending, received) = terminal.full_screen(time_to_stop, screen => {
+    if options.no_save { return play(screen, options, Logbook {}) }
+    saver.run(logbook_folder(), logbook => play(screen, options, logbook))
   })
 
   // If a signal stopped the program, it exits by that signal once main has returned.
@@ -39,16 +75,18 @@ fn run_on_screen(edit app: App) -> ui.Ending {
   ending
 }
 
-fn main() -> u8 {
+pub fn main() -> u8 {
   options = cli.read<Options>("mules") catch e { return cli.report(e) }
-  var app =
-    App.new(Level.all[options.level - 1], options.trail else u32(Random.below(random_trails)))
-  ending = run_on_screen(edit app) catch e {
-    return io.report(1, "mules: can't use the terminal: {e}")
-  }
+  with Saver = Tray.new() {
+    ending = run_on_screen(options) catch e {
+      return io.report(1, "mules: can't use the terminal: {e}")
+    }
 
-  match ending {
-    :quit => 0
-    :interrupted => 130  // as a shell reports Ctrl-C
+    // If only the last save failed, the screen had no time to say so.
+    if Saver.trouble() is :unwritable { Log.line("mules: can't write the logbook") }
+    match ending {
+      :quit => 0
+      :interrupted => 130  // as a shell reports Ctrl-C
+    }
   }
 }

@@ -5,6 +5,7 @@ import ./app { App }
 import ./canyon { Command, Move }
 import ./game { Game }
 import ./logbook_view
+import ./logfile { Trouble }
 import ./party { party_of }
 import ./scene
 import ./solver
@@ -20,6 +21,9 @@ table Arrow | key: Key | symbol: Str | command: Command {
 const min_columns = 80
 const min_rows = 22
 
+// A trail's screen has the picture, two rows above it, up to three of words and the line of keys.
+const rows_around_picture = 6
+
 const bold = Style { bold: true }
 const dim = Style { dim: true }
 
@@ -27,17 +31,26 @@ const dim = Style { dim: true }
 const scouting_period = 1ms
 
 // This runs again after every key or timer, so change the state only inside a handler.
-pub fn show(edit app: App) {
+pub fn show(edit app: App, saver_trouble: Trouble? = none) {
+  trouble: Trouble? = if app.has_found_damage { :unreadable } else { saver_trouble }
   ui.with_size((columns, rows) => {
-    if columns >= min_columns and rows >= min_rows { return show_app(edit app, columns) }
-    ui.text(
-      "The canyon needs a window of {min_columns} by {min_rows}. Enlarge it, or press q to quit."
-    )
-    if ui.is_pressed(:char('q')) { ui.quit() }
+    if columns >= min_columns and rows >= min_rows {
+      show_app(edit app, columns, if trouble is none { rows } else { rows - 1 })
+    } else {
+      ui.text(
+        "The canyon needs a window of {min_columns} by {min_rows}. Enlarge it, or press q to quit."
+      )
+      if ui.is_pressed(:char('q')) { ui.quit() }
+    }
+
+    // The last row is the only one that the rules never cover.
+    if trouble is some(cause) {
+      ui.text(cause.notice, style: Style { color: :yellow, bold: true })
+    }
   })
 }
 
-fn show_app(edit app: App, columns: Int) {
+fn show_app(edit app: App, columns: Int, rows: Int) {
   // No key is read until this returns, so it never runs more than one search, or a long one.
   claim solver.solve.calls.size <= 1
   claim before solver.solve(_, max_positions) { max_positions <= 400_000 }
@@ -52,7 +65,7 @@ fn show_app(edit app: App, columns: Int) {
     logbook_view.show(edit app, row)
     keep_scouting(edit app)
   } else {
-    show_trail(edit app)
+    show_trail(edit app, rows)
   }
 
   app.update_logbook()
@@ -65,14 +78,14 @@ fn keep_scouting(edit app: App) {
   if app.game is none and ui.every("scout", scouting_period) { app.scout_on() }
 }
 
-fn show_trail(edit app: App) {
+fn show_trail(edit app: App, rows: Int) {
   if edit app.game is some(game) {
     ui.intercept_keys(_ => {
       game.recall_dead_end()
       false
     })
 
-    show_game(game)
+    show_game(game, rows)
     if not game.canyon.is_clear() { move_keys(edit game) }
     if ui.is_pressed(:char('u')) or ui.is_pressed(:backspace) { game.undo() }
     if ui.is_pressed(:char('r')) { game.restart() }
@@ -132,7 +145,7 @@ fn show_rules(edit app: App) {
   })
 }
 
-fn show_game(game: Game) {
+fn show_game(game: Game, rows: Int) {
   score = game.score
   ui.row(() => {
     ui.label("Steps {score.steps} · Knots {score.knots} · Score {score.points()}")
@@ -141,7 +154,8 @@ fn show_game(game: Game) {
     ui.label("Par {game.puzzle.par.points()}")
   })
 
-  ui.canvas(height: :fixed(scene.height), (edit frame) => {
+  // If a notice leaves too little room, the picture loses its last row, which is only the river.
+  ui.canvas(height: :fixed(min(scene.height, rows - rows_around_picture)), (edit frame) => {
     scene.draw(edit frame, game.canyon, game.selected)
     if game.canyon.is_clear() { scene.draw_banner(edit frame, wording.banner(game)) }
   })

@@ -5,7 +5,7 @@ import ./generator { generate }
 import ./level { Level }
 import ./logbook { Logbook, TrailId }
 
-type Player { app: App, session: ui.Session }
+type Player { app: App, session: ui.Session, trouble: Trouble? = none }
 
 fn Player.new(
   level: Level,
@@ -19,7 +19,9 @@ fn Player.new(
 }
 
 fn Player.screen(edit self) -> Text {
-  @session.render((edit provider) => with ui.View = edit provider { show(edit @app) }).text()
+  @session
+    .render((edit provider) => with ui.View = edit provider { show(edit @app, @trouble) })
+    .text()
 }
 
 // Returns the screen once any scouting is over. The arrow keys are written as < > ^ and v.
@@ -628,4 +630,32 @@ test "a long logbook is in order, scrolls, and stops at its ends" {
   player = Player { app: App.new(:meeting, 700, logbook), session: ui.Session.new((80, 22)) }
   _ = player.tap("l")
   expect player.selected_row().starts_with("1 700 ")
+}
+
+// Every line but the river's, which makes way for a notice.
+fn lines_that_matter(screen: Str) -> List<Text> {
+  screen.lines()
+    .filter(line => not line.is_blank() and not line.starts_with("~≈"))
+    .map(line => "{line}")
+}
+
+test "a notice is on every screen of the smallest window, and hides nothing" {
+  var player = Player.new(:meeting, (min_columns, min_rows))
+  _ = player.press(">")
+  plain = player.tap(each("", "9", "?", "l", "n", "h".repeat(12)))
+  trouble = each(Trouble.all)
+  player.trouble = trouble
+  expect lines_that_matter(player.screen()) == lines_that_matter(plain) + ["{trouble.notice}"]
+  player.session.resize((60, 10))
+  expect player.screen().contains("Enlarge it") and player.screen().contains(trouble.notice)
+}
+
+test "a notice leaves room for a list of choices that takes two rows" {
+  set_time_limit(120s)
+  var player = Player.new(:sorting, (min_columns, min_rows), number: 8)
+  plain = player.press(">")
+  expect choices(player.game()).sum(run => run.text.char_count()) > min_columns
+  player.trouble = :unwritable
+  expect lines_that_matter(player.screen())
+    == lines_that_matter(plain) + ["{Trouble.unwritable.notice}"]
 }

@@ -36,7 +36,7 @@ fn quit(child: exec.Child, terminal: net.Conn) {
 }
 
 fn play_a_little(program: Setting) {
-  child = start("{program}")
+  child = start("{program} --no-save")
   terminal = Exec.stream(child, :input) else panic("it has no terminal")
   var screen = tui.Pane.new(80, 24, 0)
   wait_for(terminal, edit screen, "Steps 0")
@@ -52,7 +52,7 @@ fn play_a_little(program: Setting) {
 
 // This trail takes some ten seconds to find.
 fn quit_while_scouting(program: Setting) {
-  child = start("{program} --level 6 --trail 131")
+  child = start("{program} --no-save --level 6 --trail 131")
   terminal = Exec.stream(child, :input) else panic("it has no terminal")
   var screen = tui.Pane.new(80, 24, 0)
   wait_for(terminal, edit screen, "Scouting")

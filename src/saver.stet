@@ -1,0 +1,123 @@
+// Saves the logbook on a thread of its own, so that a slow disk never holds up a key, and a long
+// search never holds up a save.
+import cores
+import tasks
+import ./logbook { Logbook }
+import ./logfile { Logfile, Trouble }
+
+// A key that's held down mustn't rewrite the file each time that it repeats.
+const pause_between_saves = 200ms
+
+pub const trouble_changed = tasks.Notify.new()
+const tray_changed = tasks.Notify.new()
+
+type Job = save_logbook
+
+locked port Threads = cores.Crew<Job>
+
+// What the screen's thread and the saver's pass to each other.
+pub locked port Saver = Tray {
+  opened,
+  put_opened,
+  hand_in,
+  has_news,
+  take_news,
+  trouble,
+  report,
+  close,
+  is_closed,
+}
+
+pub type Tray {
+  opened: Frozen<Logbook>? = none,
+  news: Frozen<Logbook>? = none,
+  trouble: Trouble? = none,
+  is_closed: Bool = false,
+}
+
+fn Tray.opened(self) -> Frozen<Logbook>? { @opened }
+
+fn Tray.put_opened(edit self, take logbook: Logbook) {
+  @opened = Frozen.of(logbook)
+  tray_changed.wake_all()
+}
+
+// Has this logbook saved soon, in place of any earlier one that's still waiting.
+pub fn Tray.hand_in(edit self, take logbook: Frozen<Logbook>) {
+  @news = logbook
+  tray_changed.wake_all()
+}
+
+fn Tray.has_news(self) -> Bool { @news is not none }
+
+fn Tray.take_news(edit self) -> Frozen<Logbook>? { @news.take() }
+
+pub fn Tray.trouble(self) -> Trouble? { @trouble }
+
+fn Tray.report(edit self, trouble: Trouble?) {
+  if trouble != @trouble { trouble_changed.wake_all() }
+  @trouble = trouble
+}
+
+fn Tray.close(edit self) {
+  @is_closed = true
+  tray_changed.wake_all()
+}
+
+fn Tray.is_closed(self) -> Bool { @is_closed }
+
+pub fn Tray.new() -> Tray { Tray {} }
+
+// Calls `play` with the logbook in `folder`, or an empty one if that can't be had. Returns once all
+// that was handed in meanwhile has been saved, or a last try has failed.
+pub fn run<R: Copy + Owned>(folder: Path?, play: concurrent fn(Logbook) -> R) -> R {
+  with Threads = cores.Crew<Job>.new(1) {
+    cores.with_threads(
+      Threads,
+      () => {
+        if not Threads.start(:save_logbook) { play_unsaved(:unreadable) }
+        _ = tray_changed.wait_until(() => Saver.opened() is not none)
+        result = play(Saver.opened()?.value else Logbook {})
+        Saver.close()
+        result
+      },
+      // A signal ends the play, and only the end of the play ends this.
+      _ => tasks.uncanceled(forever, () => open_and_save(folder)),
+    )
+  }
+}
+
+fn play_unsaved(trouble: Trouble) {
+  Saver.report(trouble)
+  Saver.put_opened(Logbook {})
+}
+
+fn open_and_save(folder: Path?) {
+  place = folder else return play_unsaved(:unwritable)
+  (file, logbook) = logfile.open(place) catch trouble { return play_unsaved(trouble) }
+  Saver.put_opened(logbook)
+  save_until_closed(file)
+}
+
+// A save that fails is tried again at the next change, and at the end.
+fn save_until_closed(take opened: Logfile) {
+  var file = opened, unsaved: Frozen<Logbook>? = none
+  loop {
+    _ = tray_changed.wait_until(() => Saver.has_news() or Saver.is_closed())
+    is_last = Saver.is_closed()  // Ask first, since nothing is handed in after that.
+    if Saver.take_news() is some(logbook) { unsaved = logbook }
+    if unsaved is some(logbook) {
+      trouble = try_to_save(edit file, logbook.value)
+      Saver.report(trouble)
+      if trouble is none { unsaved = none }
+    }
+
+    if is_last { return }
+    _ = tray_changed.wait_until(pause_between_saves, () => Saver.is_closed())
+  }
+}
+
+fn try_to_save(edit file: Logfile, logbook: Logbook) -> Trouble? {
+  file.save(logbook) catch trouble { return trouble }
+  none
+}

@@ -1,0 +1,272 @@
+// These run the real main on a simulated machine, as several copies in turn or at once.
+import extra/tui
+import server/scenarios {
+  DiskFault, HostProcess, becomes_true, read_file, read_file_bytes, set_disk_fault, start_command,
+  wait, write_file,
+}
+import ./game { Game }
+import ./generator { generate }
+import ./logbook { TrailId }
+import ./main
+
+const logbook_path = "/home/ann/.local/state/mules/logbook"
+const first_trail = "--level 1 --trail 1"
+
+// This clears level 1, trail 1 with Score 13. The arrow keys are written as < > ^ and v.
+const par_keys = ">>>\t<v<<\t>>>><<"
+
+fn at_home(story: fn()) {
+  scenarios.run(main.main, autostart: false, settings: ["HOME=/home/ann"], story)
+}
+
+// One copy of the game, on a terminal of its own.
+type Window { process: HostProcess }
+
+fn Window.new(arguments: Str) -> Window {
+  Window { process: start_command(arguments, has_terminal: true) }
+}
+
+// Runs of spaces are closed up, so that a row of the logbook is easy to write.
+fn Window.screen(self) -> Text {
+  var pane = tui.Pane.new(80, 24, 0)
+  _ = pane.push(@process.terminal_output().bytes)
+  pane.frame(0).text().lines().map(line => line.words().list().join(" ") + "\n").join("")
+}
+
+fn Window.shows(self, texts: [Str]) -> Bool {
+  screen = @screen()
+  texts.all(text => screen.contains(text))
+}
+
+fn Window.send(self, keys: Str) {
+  @process.type_text(
+    keys.replace("<", "\x1b[D").replace(">", "\x1b[C").replace("^", "\x1b[A").replace("v", "\x1b[B")
+  )
+}
+
+// Types the keys, and expects the screen to show all of the texts a second later.
+fn Window.press(self, keys: Str, texts: [Str]) {
+  @send(keys)
+  wait(1s)
+  for text in texts { expect @screen().contains(text) }
+}
+
+fn Window.quit(self, keys_before: Str = "") {
+  @send("{keys_before}q")
+  expect @process.wait_for_exit(1s) == 0
+}
+
+fn launch(arguments: Str, texts: [Str] = []) -> Window {
+  game = Window.new(arguments)
+  game.press("", texts)
+  expect game.shows(["Steps"])
+  game
+}
+
+test "a restarted attempt is there the next day, and the way back isn't" with scenarios {
+  at_home(() => {
+    launch(first_trail).quit(">>1<r")
+    game = launch("", ["Level 1: First Meeting · Trail 1\n", "Score 0"])
+    before = game.screen()
+    game.press("p", [before])
+    game.press("u", ["Steps 2 · Knots 1 · Score 7"])
+    game.press("u", ["Score 2"])
+    game.press("l", ["0 trails cleared · 0 stars unaided", "Hints\n1 1 13 - - 0 under way\n\n"])
+  })
+}
+
+test "bests, hints and the trail last shown carry over several days" with scenarios {
+  at_home(() => {
+    first = launch(first_trail)
+    first.press("><{par_keys}", ["Best 15 · Par 13"])
+    first.press("u", ["Score 14", "Best 15"])
+    first.press("r{"><".repeat(4)}{par_keys}", ["Score 21", "★ ☆ ☆", "Best 15"])
+    first.press("l", ["1 trail cleared · 2 stars unaided"])
+    first.quit("lrhhhhh")
+
+    second = launch(first_trail, ["Steps 5"])
+    second.press("r{par_keys}", [
+      "Trail clear with 5 hints. That's par, and can't be beaten!",
+      "Best 13 · Par 13",
+    ])
+    second.press("l", ["1 trail cleared · 2 stars unaided", "\n1 1 13 13 ★★★ 15 ★★☆ 5\n"])
+    second.press("ln", ["Trail 2\n"])
+    second.press(">>>>\t^<<\t>>><<<", ["Trail clear", "Score 13"])
+    second.press("\r", ["Level 2: Tight Squeeze · Trail 3\n", "Steps 0"])
+    second.press("l", [
+      "2 trails cleared · 5 stars unaided",
+      "15 ★★☆ 5\n1 2 13 13 ★★★ 13 ★★★ 0\n\n",
+    ])
+    second.press("vv\r", ["Level 1: First Meeting · Trail 2\n", "Trail clear"])
+    second.press("p", ["Level 2: Tight Squeeze · Trail 3\n"])
+    second.quit()
+
+    launch("", ["Level 2: Tight Squeeze · Trail 3\n"]).quit()
+  })
+}
+
+test "either option alone chooses as it does with no logbook" with scenarios {
+  at_home(() => {
+    launch("--level 2 --trail 77777").quit(">")
+    launch("--trail 77777", ["Level 1: First Meeting · Trail 77777\n"]).quit()
+    game = launch("--level 1", ["Level 1"])
+    expect not game.shows(["77777"])
+  })
+}
+
+test "a dead end outlasts a kill or a power cut" with scenarios {
+  no_way = "There's no way through from here. Undo, or restart."
+  at_home(() => {
+    killed = launch("--level 2 --trail 5")
+    killed.press(">>>1>^\t<<<1\t<v1>\t<>^1\t<>>", [no_way])
+    if each(true, false) { killed.process.signal(:kill) } else { scenarios.power_loss() }
+    game = launch("", ["Level 2: Tight Squeeze · Trail 5\n", "Score 29", "\nRosa:", no_way])
+    game.press("u", ["Score 28"])
+    expect not game.shows([no_way]) and not game.shows(["Not saving"])
+  })
+}
+
+test "no way of ending loses the last move, even while an earlier one is being saved"
+    with scenarios {
+  at_home(() => {
+    game = launch(first_trail)
+    for _ in 0..2 {
+      game.send(">")
+      wait(20ms)
+    }
+
+    match each(0..5) {
+      0 => game.send("q")
+      1 => game.send("\x03")
+      2 => game.process.signal(:hup)
+      3 => game.process.signal(:term)
+      else => game.process.close_input()
+    }
+
+    expect game.process.wait_for_exit(1s) is not none
+    _ = launch("", ["Steps 2"])
+  })
+}
+
+test "a second copy doesn't save, and nor does --no-save" with scenarios {
+  at_home(() => {
+    first = launch(first_trail)
+    first.press(">>", ["Steps 2"])
+    second = launch(first_trail, ["Steps 0", "Not saving: open in another window"])
+    second.press(par_keys, ["Trail clear", "Not saving: open in another window"])
+    first.quit()
+    second.quit("u<")
+
+    third = launch("", ["Steps 2"])
+    expect not third.shows(["Best"]) and not third.shows(["Not saving"])
+    saved = read_file_bytes(logbook_path)
+    unsaved = launch("--no-save {first_trail}", ["Steps 0"])
+    unsaved.press("l", ["No trails yet."])
+    third.quit()
+    unsaved.press("l>l", ["under way"])
+    expect not unsaved.shows(["Not saving"])
+    unsaved.quit()
+    expect read_file_bytes(logbook_path) == saved
+  })
+}
+
+test "of two copies that start together, just one saves" with scenarios {
+  at_home(() => {
+    copies = simulate(only: [], () => {
+      started = [1, 2].map(_ => Window.new(first_trail))
+      wait(20s)
+      started
+    })
+
+    expect copies.count(game => game.shows(["Not saving: open in another window"])) == 1
+    for game in copies {
+      game.quit(if game.shows(["Not saving"]) { ">" } else { ">>" })
+    }
+
+    _ = launch("", ["Steps 2"])
+  })
+}
+
+test "a damaged logbook is left as it is, and play goes on" with scenarios {
+  at_home(() => {
+    launch(first_trail).quit(par_keys)
+    write_file(logbook_path, "mule")
+    game = launch(first_trail, ["Steps 0", "Not saving: can't read the logbook"])
+    expect not game.shows(["Best"])
+    game.press(par_keys, ["Trail clear", "Not saving: can't read the logbook"])
+    game.quit()
+    expect read_file(logbook_path) == "mule"
+  })
+}
+
+test "a logbook whose entry doesn't fit its trail is left as it is" with scenarios {
+  at_home(() => {
+    trail = TrailId { level: :meeting, number: 1 }
+    entries = Map.of_pairs([(trail, Game.new(generate(:squeeze, 1)).entry())])
+    contents = logfile.encode(Logbook { entries, last_shown: trail })
+    write_file(logbook_path, contents)
+    launch("", ["Steps 0", "Not saving: can't read the logbook"]).quit(par_keys)
+    expect read_file_bytes(logbook_path) == contents
+  })
+}
+
+test "what couldn't be written is saved by the next change, or by quitting" with scenarios {
+  at_home(() => {
+    game = launch(first_trail)
+    game.press(">", ["Steps 1"])
+    set_disk_fault(each(DiskFault.full, DiskFault.error))
+    game.press(">", ["Steps 2", "Not saving: can't write the logbook"])
+    set_disk_fault(:ok)
+    is_changed = each(true, false)
+    if is_changed {
+      game.press(">", ["Steps 3"])
+      expect not game.shows(["Not saving"])
+    }
+
+    game.quit()
+    _ = launch("", [if is_changed { "Steps 3" } else { "Steps 2" }])
+  })
+}
+
+test "a disk that hangs doesn't hold up play, or quitting for ever" with scenarios {
+  at_home(() => {
+    game = launch(first_trail)
+    game.press(">", ["Steps 1"])
+    set_disk_fault(:stalled("/home/ann"))
+    game.press(">", ["Steps 2"])
+    game.press(">", ["Steps 3"])
+    expect becomes_true(10s, () => game.shows(["Not saving: can't write the logbook"]))
+    game.send("q")
+    expect game.process.wait_for_exit(30s) == 0
+    expect game.process.stderr().contains("mules: can't write the logbook")
+    set_disk_fault(:ok)
+    _ = launch("", ["Steps 1"])
+  })
+}
+
+test "whatever fails during a save, the logbook opens with all that it held" with scenarios {
+  set_time_limit(120s)
+  at_home(() => {
+    launch(first_trail).quit("><{par_keys}r>")
+    simulate(() => {
+      game = Window.new("")
+      wait(1s)
+      game.send(">")
+      wait(1s)
+      game.process.signal(:kill)
+    })
+
+    game = launch("", ["Best 15"])
+    expect not game.shows(["Not saving"]) and (game.shows(["Steps 1"]) or game.shows(["Steps 2"]))
+  })
+}
+
+test "XDG_STATE_HOME comes before the home folder, unless it's empty" with scenarios {
+  (setting, path) =
+    each(("XDG_STATE_HOME=/state", "/state/mules/logbook"), ("XDG_STATE_HOME=", logbook_path))
+  scenarios.run(main.main, autostart: false, settings: ["HOME=/home/ann", setting], () => {
+    launch(first_trail).quit(">")
+    expect read_file_bytes(path) is not none
+    expect (read_file_bytes(logbook_path) is none) == (path != logbook_path)
+  })
+}
