@@ -32,6 +32,8 @@ pub fn solve(start: Canyon, max_positions: Int) -> Outcome {
     if cheapest.get(fingerprint(current.canyon)) != current.score.points() { continue }
 
     for move in moves_to_try(current.canyon) {
+      // Many moves are refused, and it's cheaper to find that out before copying the canyon.
+      _ = current.canyon.action_for(move) catch _ { continue }
       var next = copy current.canyon
       action = next.play(move) catch _ { continue }
       total = current.score.after(action)
