@@ -1,10 +1,14 @@
 // Types into the built program, PROGRAM, on a terminal of its own, and checks what it draws.
 //
-// Keep this to starting, a key or two and quitting. Test whole screens with a ui.Session.
+// Keep this to what needs a real terminal, disk or clock. Test whole screens with a ui.Session.
 import exec
 import net
 import tasks
 import extra/tui
+import /src/game { Game }
+import /src/generator { generate }
+import /src/logbook { Logbook, TrailId }
+import /src/logfile
 
 // Plays the program's output on `screen`, which is a terminal emulator, until that shows `text`.
 fn wait_for(terminal: net.Conn, edit screen: tui.Pane, text: Str) {
@@ -20,6 +24,8 @@ fn start(command: exec.Command) -> exec.Child {
     output: :terminal,
     rows: 24,
     columns: 80,
+    // This keeps the logbook in the script's own folder.
+    settings: [exec.EnvVar { name: "XDG_STATE_HOME", value: "." }],
     input_permit: exec.any_input(),
   }
 
@@ -63,8 +69,73 @@ fn quit_while_scouting(program: Setting) {
   if waited > 3s { panic("it took {waited} to quit") }
 }
 
+// One copy of the program, with what its terminal shows.
+type Window { child: exec.Child, screen: tui.Pane }
+
+fn Window.new(command: exec.Command) -> Window {
+  Window { child: start(command), screen: tui.Pane.new(80, 24, 0) }
+}
+
+// Returns how long it took to show the text.
+fn Window.press(edit self, keys: Str, text: Str) -> Duration {
+  pressed = Clock.monotonic()
+  terminal = Exec.stream(@child, :input) else panic("it has no terminal")
+  terminal.add(keys.bytes)
+  wait_for(terminal, edit @screen, text)
+  Clock.monotonic() - pressed
+}
+
+// Each of the 2,000 trails has an attempt of 100 moves. Only the first is ever resumed.
+fn write_long_logbook() {
+  var game = Game.new(generate(:meeting, 1))
+  for _ in 0..50 {
+    game.command(:walk(:downhill))
+    game.command(:walk(:uphill))
+  }
+
+  var logbook = Logbook { last_shown: TrailId { level: :meeting, number: 1 } }
+  for number in u32(1)..=2000 {
+    logbook.entries[TrailId { level: :meeting, number }] = game.entry()
+  }
+
+  var file = logfile.open("mules").0
+  file.save(logbook)
+}
+
+// Each of these takes a few milliseconds. The limit leaves room for a busy machine.
+fn play_with_a_long_logbook(program: Setting) {
+  write_long_logbook()
+  var window = Window.new("{program}")
+  for (keys, text) in [("", "Steps 100"), ("\x1b[C", "Steps 101"), ("l", "under way")] {
+    waited = window.press(keys, text)
+    Console.print("it showed {text} in {waited}")
+    if waited > 1s { panic("that isn't instant") }
+  }
+
+  // A hangup, which is what closing the terminal sends, loses nothing.
+  _ = window.press("l\x1b[C", "Steps 102")
+  _ = exec.stop(window.child, :hup, 10s)
+  var next = Window.new("{program}")
+  _ = next.press("", "Steps 102")
+  _ = exec.stop(next.child, :term, 10s)
+}
+
+// The move is saved while the screen's thread is busy with the slow trail at level 6.
+fn kill_while_scouting(program: Setting) {
+  var window = Window.new("{program} --level 5 --trail 131")
+  _ = window.press("", "Steps 0")
+  _ = window.press("\x1b[C+", "Scouting")
+  _ = tasks.sleep(2s)
+  _ = exec.stop(window.child, :kill, 0s)
+  var next = Window.new("{program} --level 5 --trail 131")
+  _ = next.press("", "Steps 1 ")
+  _ = exec.stop(next.child, :term, 10s)
+}
+
 fn main() {
   program = Env.get("PROGRAM") else panic("PROGRAM isn't set")
   play_a_little(program)
   quit_while_scouting(program)
+  play_with_a_long_logbook(program)
+  kill_while_scouting(program)
 }
