@@ -1,9 +1,11 @@
 // Which trail the player is on, how they get to another, and their attempts at the ones they left.
+import ./entry { Entry }
 import ./game { Game }
 import ./generator { Scout }
 import ./level { Level }
 import ./logbook { Logbook, TrailId }
 import ./puzzle { Puzzle }
+import ./solver
 
 // `game` is none while the trail is being scouted, which can take several seconds.
 pub type App {
@@ -52,6 +54,14 @@ pub fn App.scout_on(edit self) {
   proved require @game is none
   claim @keeps_every_game(old self)
 
+  // A trail that's in the logbook is never begun afresh, unless the logbook is no longer saved.
+  claim if @here() == (old self).here()
+      and not (old @kept).has(@here())
+      and @game is some(game)
+      and @logbook.entries.get(@here()) is some(entry) {
+    @has_found_damage or (game.hints == entry.hints and game.bests == entry.bests)
+  }
+
   // Resuming may search too, so it has a turn of its own.
   if @scouted.take() is some(puzzle) { return @resume(puzzle) }
   puzzle = @scout.try_next() else return
@@ -69,20 +79,18 @@ fn App.resume(edit self, puzzle: Puzzle) {
   if @game is none { (@game, @has_found_damage) = (Game.new(puzzle), true) }
 }
 
+// The trail on the screen has its game's entry, from its first move on. Any other stays as it is.
+spec fn App.entry_due(self, trail: TrailId) -> Entry? {
+  held = @logbook.entries.get(trail)
+  game = @game else return held
+  if trail == @here() and (held is not none or game.moves.size > 0) { game.entry() } else { held }
+}
+
 // Brings the logbook up to date with the trail on the screen. Call this after every event.
 pub fn App.update_logbook(edit self) {
-  spec earlier = old @logbook.entries
+  claim solver.solve never called
   claim @game == old @game and @kept == old @kept
-  claim every trail: TrailId {
-    @logbook.entries.get(trail)
-      == if trail == @here()
-          and @game is some(game)
-          and (earlier.has(trail) or not game.moves.is_empty()) {
-            some(game.entry())
-          } else {
-            earlier.get(trail)
-          }
-  }
+  claim every trail: TrailId { @logbook.entries.get(trail) == (old self).entry_due(trail) }
 
   game = @game else return
   (here, entry) = (@here(), game.entry())
@@ -101,6 +109,8 @@ pub fn App.update_logbook(edit self) {
 
 // Returns the logbook if it has changed since the last call.
 pub fn App.take_logbook_to_save(edit self) -> Frozen<Logbook>? {
+  claim if @has_found_damage { result is none }
+
   if not @has_changed_logbook or @has_found_damage { return none }
   @has_changed_logbook = false
   @logbook

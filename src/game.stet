@@ -268,6 +268,8 @@ pub fn Game.entry(self) -> Entry {
 // Takes up a game from an earlier run. Returns none if the entry can't have come from this puzzle.
 pub fn Game.resume(puzzle: Puzzle, entry: Entry) -> Game? {
   claim if result is some(game) { game.hints == entry.hints and game.bests == entry.bests }
+  claim solver.solve.calls.size <= 1
+  claim before solver.solve(_, max_positions) { max_positions <= max_search_positions }
 
   if entry.par != puzzle.par { return none }
   played = try Game.at_end_of(puzzle, entry.before_restart else entry.attempt)

@@ -48,6 +48,8 @@ pub fn show(edit app: App, saver_trouble: Trouble? = none) {
       ui.text(cause.notice, style: Style { color: :yellow, bold: true })
     }
   })
+
+  app.update_logbook()
 }
 
 fn show_app(edit app: App, columns: Int, rows: Int) {
@@ -68,7 +70,6 @@ fn show_app(edit app: App, columns: Int, rows: Int) {
     show_trail(edit app, rows)
   }
 
-  app.update_logbook()
   if ui.is_pressed(:char('q')) { ui.quit() }
   show_key_line(app, columns)
   if app.is_showing_rules { show_rules(edit app) }
