@@ -14,10 +14,11 @@ A passing puzzle for the terminal. Mae leads the mail mules down a canyon while 
 ## Running it
 
     stet build
-    tmp/main                        # a random trail at level 1
+    tmp/main                        # the trail last shown, or else a random one at level 1
     tmp/main --level 3 --trail 4    # the trail above
+    tmp/main --no-save              # with an empty logbook, which lasts for this run
 
-It needs a UTF-8 terminal of at least 80 by 22, and saves nothing. Each trail keeps its attempt until you quit.
+`--level` alone starts a random trail, and `--trail` alone is at level 1. It needs a UTF-8 terminal of at least 80 by 22.
 
 ## Playing
 
@@ -38,7 +39,24 @@ If a delivery or a handler's going home leaves no way through, the game says so 
 | n, +, - | New trail, harder level, easier level. n passes over a number that gives the same puzzle again |
 | p | Go back to the trail that you last left, and then further back |
 | Enter | Go on from a trail that's clear |
+| l | Open the logbook. ↑, ↓, Page Up and Page Down select a trail, Enter goes to it, and Esc or l closes it |
 | ?, q | Show the rules, quit |
+
+## The logbook
+
+A trail enters the logbook with your first move on it. It keeps your attempt, with all that u could take back, your count of hints, your *best*, which is the lowest score of any clear, and your *best unaided*, which only counts clears from before your first hint on that trail. The heading counts the trails with a best, and the stars of each best unaided.
+
+It's saved as you play, in the folder `mules` under `$XDG_STATE_HOME`, or else under `~/.local/state`. Quitting or closing the terminal loses nothing, and a kill or a crash loses the last second at most. If it isn't being saved, play goes on, and the last row says why:
+
+| Not saving: | What it means |
+|-|-|
+| open in another window | Another copy has the logbook, so this one plays as with `--no-save` |
+| can't read the logbook | It's damaged, or you may not read it. It's left untouched, and the game plays as with `--no-save` |
+| can't write the logbook | The disk may be full, or the folder read-only. The next change tries again, and so does quitting |
+
+**To start afresh,** quit every copy of the game, and move that folder away or delete it:
+
+    mv "${XDG_STATE_HOME:-$HOME/.local/state}/mules" ~/old-mules-logbook
 
 ## What's proved and what's tested
 
@@ -59,9 +77,16 @@ That fair moves are made, and that nobody waits, is proved only for trails whose
 - The score has a step for each move in which anyone changed spots, a knot for each in which a loose mule was tied on, and nothing else. A step is 1 point and a knot 5.
 - Undo takes back just the last move, and restart all of them. Neither takes back the count of hints. A hint makes at most one move, and is counted if it does.
 - A restart with no moves made changes nothing. After any other, undo brings the game back as it was, and only a move gives that up.
+- Only a move that clears the trail changes a best, which becomes the lower of the old best and that clear's score. So it never gets worse. The best unaided changes in the same way while no hint has been counted, and never after.
+- A game that's resumed from its own entry, on the same puzzle, has the same moves, position, score, hints and bests, and the same moves put aside by a restart. That its selection and its dead end come back too is only tested.
 - A dead end is only reported if a search, from this position or an earlier one of this attempt, answered that there's no way through, and didn't just give up. That the search is right is only tested.
 
-**Proved of changing trails** (src/app.stet): scouting, and going to a new trail, to another level, onward or back, leave the game on every trail as it was, with its moves, score, selection and count of hints. Which trail they go to is only tested.
+**Proved of changing trails** (src/app.stet): scouting, and going to a new trail, to another level, onward, back or to one from the logbook, leave the logbook and the game on every trail as they were, with moves, score, selection, bests and count of hints. Which trail they go to is only tested.
+
+**Proved of the logbook in memory** (src/app.stet and src/logbook.stet):
+- Bringing it up to date enters the game on the screen, if that has a move or an entry already, and changes no other trail's entry.
+- A trail from an earlier run starts with its entry's hints and bests. If not, the logbook is marked as damaged, and one that's marked isn't handed over to be saved.
+- A logbook decodes as the one that was encoded. The checksum around that, and all that touches the disk, is only tested.
 
 These are about calls that return. They don't say that a search for a trail or a hint ends, and they stop short of the keyboard and the screen.
 
@@ -72,6 +97,9 @@ These are about calls that return. They don't say that a search for a trail or a
 **Only tested:**
 - That par can't be beaten, that a hint's move is a best one, and that a dead end really is one. Of the solver, it's only proved that its list of moves to try leaves out no fair one. test/par.stet compares par with a plain search on 55 real trails, from all seven levels. src/solver.tests checks the solver's shortcuts in every position of four small canyons, and its answers in a sample of those.
 - That a dead end is announced at once, and for as long as it lasts. src/game.tests compares that with a plain search after every move in three small canyons.
+- Saving, the lock and the notices. src/saver.tests runs the whole program on a simulated machine, with two copies at once, each way of quitting, kills, power cuts, and a disk that's full, failing or hung. src/logfile.tests damages each byte of a file. test/run.stet runs the built program with 2,000 trails.
+- That the logbook is brought up to date after every key, and so that bests and attempts last from run to run. src/view.tests compares them with a player's own tally over random runs.
+- The logbook's page, with its totals and its order.
 - Where n, p, +, - and Enter lead, and which puzzles count as the same.
 - That the generator finds a trail of its level's kind, and that a number always gives the same one.
 - Which key gives which command, who is selected, the stars, the messages and the picture.

@@ -17,8 +17,8 @@ type LevelNumber = Int where 1 <= it <= Level.all.size
 
 // Mules on the Narrow Trail: get strings of mules past each other, and deliver the mail.
 data Options {
-  level: LevelNumber?,  // how hard the first trail is
-  trail: u32?,          // play this trail instead of a random one
+  level: LevelNumber?,  // start at this level, and not on the trail last shown
+  trail: u32?,          // start on this trail, at level 1 unless --level says otherwise
   no_save: Bool,        // neither read nor write the logbook
 }
 
