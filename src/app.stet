@@ -103,7 +103,7 @@ pub fn App.update_logbook(edit self) {
   if not is_stale and @logbook.last_shown == here { return }
   var logbook = copy @logbook.value
   logbook.last_shown = here
-  if is_stale { logbook.entries[here] = entry }
+  if is_stale { logbook.enter(here, entry) }
   (@logbook, @has_changed_logbook) = (Frozen.of(logbook), true)
 }
 

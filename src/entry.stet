@@ -18,3 +18,5 @@ pub data Entry {
 }
 
 pub fn Entry.is_under_way(self) -> Bool { not @attempt.moves.is_empty() and not @is_clear }
+
+pub fn Entry.has_best(self) -> Bool { @bests != Bests {} }

@@ -1,11 +1,17 @@
-// Every trail on which the player has made a move, and the one that they saw last.
+// The trails that the player has played and not struck off, and the one that they saw last.
 import bytes { Bytes }
 import ./entry { Entry }
 import ./level { Level }
 
 pub data TrailId { level: Level, number: u32 }
 
-pub data Logbook { entries: Map<TrailId, Entry> = Map(), last_shown: TrailId? = none }
+pub data Logbook {
+  entries: Map<TrailId, Entry> = Map(),
+  last_shown: TrailId? = none,
+  // The hints taken on trails that are struck off, so that a later clear isn't called unaided.
+  struck_hints: Map<TrailId, Int> = Map(),
+}
+
 pub Logbook is Bytes { is_saved = true }
 
 claim every logbook: Logbook { bytes.try_decode<Logbook>(bytes.encode(logbook)) == logbook }
@@ -21,4 +27,23 @@ pub fn Logbook.trails_cleared(self) -> Int {
 
 pub fn Logbook.stars_unaided(self) -> Int {
   @entries.filter_map((_, entry) => entry.bests.unaided?.stars(entry.par)).sum()
+}
+
+// How many hints have ever been taken on the trail, whether or not it has an entry.
+pub fn Logbook.hints_on(self, trail: TrailId) -> Int {
+  @entries.get(trail)?.hints else @struck_hints.get(trail) else 0
+}
+
+pub fn Logbook.enter(edit self, trail: TrailId, take entry: Entry) {
+  @entries[trail] = entry
+  @struck_hints.swap_remove(trail)
+}
+
+// Returns false, and does nothing, if the trail has a best or has no entry.
+pub fn Logbook.strike_off(edit self, trail: TrailId) -> Bool {
+  entry = @entries.get(trail) else return false
+  if entry.has_best() { return false }
+  if entry.hints != 0 { @struck_hints[trail] = entry.hints }
+  @entries.swap_remove(trail)
+  true
 }

@@ -1,3 +1,4 @@
+import codec
 import system { FakeDisk }
 import ./game { Game }
 import ./generator { generate }
@@ -106,4 +107,17 @@ test "a logbook that's damaged during a run is left as it is" {
   Fs.files[path] = copy "mule".bytes
   expect file.save(logbook_after(2)) fails :unreadable
   expect Fs.files[path] == "mule".bytes
+}
+
+test "a logbook from before trails could be struck off still opens" {
+  // That program wrote this after h and → on level 1, trail 1.
+  written = "6cd979cb820728abed82766b447c01c0b1856282766b447c01c0b18586e1193b368d643e6d767c1f"
+    + "f9e0008334076f517e59a2025e5aebd900c13682c04d5100c13682c04d51e000822a53019d000d01"
+    + "821c5d7871e0e0"
+  var game = Game.new(generate(:meeting, 1))
+  game.hint()
+  game.command(:walk(:downhill))
+  trail = TrailId { level: :meeting, number: 1 }
+  expect decode(codec.from_hex(written) else panic("it's hex"))
+    == Logbook { entries: Map.of_pairs([(trail, game.entry())]), last_shown: trail }
 }
