@@ -7,6 +7,9 @@ import ./logbook { Logbook, TrailId }
 import ./puzzle { Puzzle }
 import ./solver
 
+// What the logbook says in place of its line of keys, until the next key.
+pub type Prompt = strike_off(TrailId) | cleared_trail_stays
+
 // `game` is none while the trail is being scouted, which can take several seconds.
 pub type App {
   pub readonly level: Level,
@@ -15,6 +18,7 @@ pub type App {
   pub is_showing_rules: Bool = false,
   // The row that's selected, while the logbook is open.
   pub logbook_row: Size? = none,
+  pub readonly prompt: Prompt? = none,
   pub readonly logbook: Frozen<Logbook>,
   // An entry didn't fit its trail, so the logbook mustn't be saved.
   pub readonly has_found_damage: Bool = false,
@@ -70,12 +74,18 @@ pub fn App.scout_on(edit self) {
   } else if @logbook.entries.has(@here()) {
     @scouted = puzzle
   } else {
-    @game = Game.new(puzzle)
+    @start_afresh(puzzle)
   }
 }
 
+fn App.start_afresh(edit self, puzzle: Puzzle) {
+  @game = Game.new(puzzle, @logbook.hints_on(@here()))
+}
+
 fn App.resume(edit self, puzzle: Puzzle) {
-  @game = Game.resume(puzzle, @logbook.entries[@here()])
+  // The trail may have been struck off since the scout found it.
+  entry = @logbook.entries.get(@here()) else return @start_afresh(puzzle)
+  @game = Game.resume(puzzle, entry)
   if @game is none { (@game, @has_found_damage) = (Game.new(puzzle), true) }
 }
 
@@ -165,6 +175,33 @@ pub fn App.choose_from_logbook(edit self, trail: TrailId) {
   // If this very trail is being scouted, it will now do even if it's a repeat.
   (@logbook_row, @wants_new) = (none, false)
   if trail != @here() { @leave_for(trail) }
+}
+
+pub fn App.ask_to_strike_off(edit self, trail: TrailId) {
+  @prompt = if @logbook.entries[trail].has_best() {
+    :cleared_trail_stays
+  } else {
+    :strike_off(trail)
+  }
+}
+
+// Takes the prompt away. A yes to a question strikes off the trail that it named.
+pub fn App.answer(edit self, is_yes: Bool) {
+  if @prompt.take() is :strike_off(trail) and is_yes { @strike_off(trail) }
+}
+
+fn App.strike_off(edit self, trail: TrailId) {
+  var logbook = copy @logbook.value
+  if not logbook.strike_off(trail) { return }
+  (@logbook, @has_changed_logbook) = (Frozen.of(logbook), true)
+  if trail == @here() {
+    // If it's being scouted, the player now stays on it even if it's a repeat.
+    @wants_new = false
+    if edit @game is some(game) { game.give_up() }
+  } else if edit @kept.get(trail) is some(game) {
+    // It keeps a game, since the way back may lead through it.
+    game.edit_value(it => it.give_up())
+  }
 }
 
 fn App.leave_for(edit self, trail: TrailId) {

@@ -1,12 +1,14 @@
 import random
 import ./generator { generate }
 
-type Step = new | other_level | back | hint | wait
+type Step = new | other_level | back | hint | strike_off | wait
 
 // A player's own record of a tour, which goes by the ticket's words and not by the App's fields.
 type Diary {
   at: TrailId,
   hints: Map<TrailId, Int> = Map(),  // for each trail that has shown
+  moves: Map<TrailId, Int> = Map(),  // for each trail in the logbook
+  cleared: Set<TrailId> = Set(),
   left: List<TrailId> = [],
   last_shown: Puzzle? = none,
   wants_new: Bool = false,
@@ -23,6 +25,11 @@ fn Diary.go_back(edit self) {
     (@at, @wants_new) = (trail, false)
     return
   }
+}
+
+fn Diary.strike_off(edit self, trail: TrailId) {
+  @moves.swap_remove(trail)
+  if trail == @at { @wants_new = false }
 }
 
 // A trail shows at once if it has before, and otherwise only if the player waits for it.
@@ -45,7 +52,7 @@ test "a tour agrees with a diary, even when keys come during scouting" (seed: In
 
   // At level 1, trails 1427 to 1429 are the same.
   var rng = random.new(seed), app = App.new(:meeting, 1426), diary = Diary { at: app.here() }
-  for _ in 0..40 {
+  for _ in 0..50 {
     step = Step.all[rng.below(Step.all.size)]
     match step {
       :new => {
@@ -69,13 +76,51 @@ test "a tour agrees with a diary, even when keys come during scouting" (seed: In
       :hint => if edit app.game is some(game) and not game.canyon.is_clear() {
         game.hint()
         diary.hints.increment(diary.at)
+        diary.moves.increment(diary.at)
+        if game.canyon.is_clear() { diary.cleared.add(diary.at) }
+      }
+      :strike_off => if rng.choice(diary.moves.keys()) is some(trail) {
+        is_yes = rng.chance(0.7)
+        app.ask_to_strike_off(trail)
+        app.answer(is_yes)
+        if is_yes and not diary.cleared.has(trail) { diary.strike_off(trail) }
       }
       :wait => while app.game is none { app.scout_on() }
     }
 
+    app.update_logbook()
     diary.look(waits: step is :wait)
     expect app.here() == diary.at
     expect app.game?.hints == diary.hints.get(diary.at)
-    expect app.game?.moves.size == diary.hints.get(diary.at)
+    if app.game is some(game) { expect game.moves.size == (diary.moves.get(diary.at) else 0) }
+    expect Set.of(app.logbook.trails()) == Set.of(diary.moves.keys())
+  }
+}
+
+fn App.wait(edit self) {
+  while @game is none { @scout_on() }
+  @update_logbook()
+}
+
+test "a trail that's struck off at any turn of its scouting starts afresh, even a repeat" {
+  repeat = TrailId { level: :meeting, number: 28 }  // This is the same as trail 27.
+  var played = Game.new(generate(:meeting, 28)), logbook = Logbook {}
+  played.hint()
+  logbook.enter(repeat, played.entry())
+  var app = App.new(:meeting, each(u32(27), u32(28)), logbook)
+  if app.here() != repeat {
+    app.wait()
+    app.next_trail()
+  }
+
+  while app.game is none and app.here() == repeat {
+    var struck = copy app
+    struck.ask_to_strike_off(repeat)
+    struck.answer(true)
+    expect struck.logbook.last_shown == app.logbook.last_shown
+    struck.wait()
+    expect struck.here() == repeat and struck.game == Game.new(played.puzzle, hints: 1)
+    expect struck.logbook.entries.is_empty() and not struck.has_found_damage
+    app.scout_on()
   }
 }

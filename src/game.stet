@@ -50,11 +50,12 @@ spec fn is_dead_end(start: Canyon, moves: [Move]) -> Bool {
     and any limit: Int { solver.solve(end.canyon, limit) is :impossible }
 }
 
-pub fn Game.new(take puzzle: Puzzle) -> Game {
-  claim result.puzzle == puzzle and result.moves.is_empty() and result.hints == 0
+// `hints` is how many were taken on this trail before it was struck off.
+pub fn Game.new(take puzzle: Puzzle, hints: Int = 0) -> Game {
+  claim result.puzzle == puzzle and result.moves.is_empty() and result.hints == hints
   claim result.bests == Bests {}
 
-  Game { canyon: puzzle.start, plan: puzzle.solution, puzzle }
+  Game { canyon: puzzle.start, plan: puzzle.solution, puzzle, hints }
 }
 
 // A dead end matters more than any news, except why a move has just been refused.
@@ -227,6 +228,11 @@ pub fn restart_loses_nothing(game: Game) -> Bool {
   slipped.restart()
   if not game.moves.is_empty() { slipped.undo() }
   slipped == game
+}
+
+// Unlike a restart, this leaves nothing for undo to bring back.
+pub fn Game.give_up(edit self) {
+  self = Game { ..Game.new(copy @puzzle, @hints), bests: @bests }
 }
 
 // Makes the next move of a best solution from here, or says why it can't.
