@@ -1,6 +1,6 @@
 // The logbook's page: its totals, and a row for each trail.
 import extra/term_ui as ui
-import extra/tui { Style }
+import extra/tui { Event, Style }
 import ./app { App }
 import ./entry { Entry }
 import ./logbook { TrailId }
@@ -18,6 +18,7 @@ table Heading | title: Str     | width: Size {
 
 // `row` is the one that's selected.
 pub fn show(edit app: App, row: Size) {
+  ui.intercept_keys(event => answer_prompt(edit app, event))
   ui.label(wording.totals(app.logbook.value), style: Style { bold: true })
   trails = app.logbook.trails()
   if trails.is_empty() {
@@ -33,13 +34,22 @@ pub fn show(edit app: App, row: Size) {
       ui.label(cell(trails[at], app.logbook.entries[trails[at]], Heading.all[column]))
     })
 
-    app.logbook_row = selected
+    // The mouse mustn't move the selection off the row that a question names.
+    if app.prompt is not :strike_off(_) { app.logbook_row = selected }
+    if ui.is_pressed(:char('x')) { app.ask_to_strike_off(trails[selected]) }
     if ui.is_pressed(:enter) { app.choose_from_logbook(trails[selected]) }
   }
 
   if ui.is_pressed(:escape) or ui.is_pressed(:char('l')) or ui.is_pressed(:enter) {
     app.logbook_row = none
   }
+}
+
+// Any key takes a prompt away. Returns whether the key was used up as the answer to a question.
+fn answer_prompt(edit app: App, event: Event) -> Bool {
+  is_question = app.prompt is :strike_off(_)
+  app.answer(is_yes: event is :key(:char('y'), :plain))
+  is_question and event is not :key(:char('c'), :ctrl)
 }
 
 fn cell(trail: TrailId, entry: Entry, heading: Heading) -> Text {

@@ -71,7 +71,12 @@ fn show_app(edit app: App, columns: Int, rows: Int) {
   }
 
   if ui.is_pressed(:char('q')) { ui.quit() }
-  show_key_line(app, columns)
+  if app.prompt is some(prompt) {
+    ui.label(wording.prompt(prompt), style: bold)
+  } else {
+    show_key_line(app, columns)
+  }
+
   if app.is_showing_rules { show_rules(edit app) }
 }
 
@@ -121,7 +126,7 @@ fn keys_to_list(app: App) -> List<(Str, Str)> {
   if app.is_showing_rules { return keys }
   if app.logbook_row is not none {
     if not app.logbook.entries.is_empty() {
-      keys.extend([("↑ ↓ pgup pgdn", "select"), ("enter", "go there")])
+      keys.extend([("↑ ↓ pgup pgdn", "select"), ("enter", "go there"), ("x", "strike off")])
     }
 
     return keys + [("esc l", "close"), ("q", "quit")]

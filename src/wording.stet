@@ -1,4 +1,5 @@
 // What the game says to the player.
+import ./app { Prompt }
 import ./canyon { Action, Canyon }
 import ./game { Game }
 import ./logbook { Logbook }
@@ -76,6 +77,14 @@ fn verdict(game: Game) -> Text {
 pub fn totals(logbook: Logbook) -> Text {
   (trails, stars) = (logbook.trails_cleared(), logbook.stars_unaided())
   "{trails.with_noun("trail", "trails")} cleared · {stars.with_noun("star", "stars")} unaided"
+}
+
+pub fn prompt(shown: Prompt) -> Text {
+  match shown {
+    :strike_off(trail) =>
+      "Strike off level {trail.level.number()}, trail {trail.number}? y yes, any other key no"
+    :cleared_trail_stays => "A cleared trail stays in the logbook."
+  }
 }
 
 pub fn best(score: Score?, par: Score) -> Text {
