@@ -120,6 +120,19 @@ fn play_with_a_long_logbook(program: Setting) {
   _ = exec.stop(next.child, :term, 10s)
 }
 
+fn strike_off_in_a_long_logbook(program: Setting) {
+  write_long_logbook()
+  var window = Window.new("{program}")
+  _ = window.press("", "Steps 100")
+  _ = window.press("lx", "Strike off level 1, trail 1?")
+  waited = window.press("yl", "Steps 0")
+  Console.print("it struck off a trail in {waited}")
+  if waited > 1s { panic("that isn't instant") }
+  _ = exec.stop(window.child, :term, 10s)
+  trails = logfile.open("mules").1.trails()
+  if trails.size != 1999 or trails[0].number != 2 { panic("it didn't save just that change") }
+}
+
 // The move is saved while the screen's thread is busy with the slow trail at level 6.
 fn kill_while_scouting(program: Setting) {
   var window = Window.new("{program} --level 5 --trail 131")
@@ -137,5 +150,6 @@ fn main() {
   play_a_little(program)
   quit_while_scouting(program)
   play_with_a_long_logbook(program)
+  strike_off_in_a_long_logbook(program)
   kill_while_scouting(program)
 }
