@@ -47,7 +47,7 @@ spec fn App.game_on(self, trail: TrailId) -> Game? {
 
 // No trail's moves, score, selection or count of hints has been lost or changed, here or in the
 // logbook.
-spec fn App.keeps_every_game(self, earlier: App) -> Bool {
+pub spec fn App.keeps_every_game(self, earlier: App) -> Bool {
   @logbook == earlier.logbook and every trail: TrailId {
     earlier.game_on(trail) is none or @game_on(trail) == earlier.game_on(trail)
   }
@@ -64,6 +64,14 @@ pub fn App.scout_on(edit self) {
       and @game is some(game)
       and @logbook.entries.get(@here()) is some(entry) {
     @has_found_damage or (game.hints == entry.hints and game.bests == entry.bests)
+  }
+
+  // One that was struck off starts with no moves, but with the hints that were taken on it.
+  claim if @here() == (old self).here()
+      and @game is some(game)
+      and not (old @kept).has(@here())
+      and not @logbook.entries.has(@here()) {
+    game.is_fresh() and game.hints == (@logbook.struck_hints.get(@here()) else 0)
   }
 
   // Resuming may search too, so it has a turn of its own.
@@ -101,6 +109,9 @@ pub fn App.update_logbook(edit self) {
   claim solver.solve never called
   claim @game == old @game and @kept == old @kept
   claim every trail: TrailId { @logbook.entries.get(trail) == (old self).entry_due(trail) }
+  claim every trail: TrailId {
+    @logbook.entries.has(trail) or @logbook.hints_on(trail) == (old @logbook).hints_on(trail)
+  }
 
   game = @game else return
   (here, entry) = (@here(), game.entry())
@@ -178,11 +189,21 @@ pub fn App.choose_from_logbook(edit self, trail: TrailId) {
 }
 
 pub fn App.ask_to_strike_off(edit self, trail: TrailId) {
+  claim @keeps_every_game(old self)
+
   @prompt = if @logbook.entries[trail].has_best() {
     :cleared_trail_stays
   } else {
     :strike_off(trail)
   }
+}
+
+// Every other trail has the game and the entry that it had, and the player hasn't gone anywhere.
+pub spec fn App.differs_only_on(self, trail: TrailId, earlier: App) -> Bool {
+  @logbook.differs_only_on(trail, earlier.logbook.value)
+    and @here() == earlier.here()
+    and @way_back == earlier.way_back
+    and every other: TrailId { other == trail or @game_on(other) == earlier.game_on(other) }
 }
 
 // Takes the prompt away. A yes to a question strikes off the trail that it named.
@@ -191,6 +212,16 @@ pub fn App.answer(edit self, is_yes: Bool) {
 }
 
 fn App.strike_off(edit self, trail: TrailId) {
+  claim if (old @logbook).entries.get(trail) is some(held) and not @logbook.entries.has(trail) {
+    (@game_on(trail)?.is_fresh() else true)
+      and (held.hints == 0 or @logbook.struck_hints.get(trail) == held.hints)
+  }
+
+  // It can't lose a best, or pass off a later clear as unaided.
+  claim if (old self).game_on(trail) is some(was) {
+    @game_on(trail) is some(game) and game.bests == was.bests and game.hints == was.hints
+  }
+
   var logbook = copy @logbook.value
   if not logbook.strike_off(trail) { return }
   (@logbook, @has_changed_logbook) = (Frozen.of(logbook), true)

@@ -230,6 +230,15 @@ pub fn restart_loses_nothing(game: Game) -> Bool {
   slipped == game
 }
 
+// It's at its start, with Mae selected, no message, and nothing for undo to bring back.
+pub spec fn Game.is_fresh(self) -> Bool {
+  @moves.is_empty()
+    and @before_restart is none
+    and @selected == carrier
+    and @news is none
+    and @lost_after is none
+}
+
 // Unlike a restart, this leaves nothing for undo to bring back.
 pub fn Game.give_up(edit self) {
   self = Game { ..Game.new(copy @puzzle, @hints), bests: @bests }

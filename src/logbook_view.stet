@@ -47,6 +47,15 @@ pub fn show(edit app: App, row: Size) {
 
 // Any key takes a prompt away. Returns whether the key was used up as the answer to a question.
 fn answer_prompt(edit app: App, event: Event) -> Bool {
+  // Only y changes any trail, and then only the one that the question named.
+  claim if old app.prompt is :strike_off(named) and event is :key(:char('y'), :plain) {
+    app.differs_only_on(named, old app)
+  } else {
+    app.keeps_every_game(old app)
+  }
+
+  claim app.prompt is none
+
   is_question = app.prompt is :strike_off(_)
   app.answer(is_yes: event is :key(:char('y'), :plain))
   is_question and event is not :key(:char('c'), :ctrl)
