@@ -40,13 +40,16 @@ If a delivery or a handler's going home leaves no way through, the game says so 
 | p | Go back to the trail that you last left, and then further back |
 | Enter | Go on from a trail that's clear |
 | l | Open the logbook. ↑, ↓, Page Up and Page Down select a trail, Enter goes to it, and Esc or l closes it |
+| x | In the logbook, strike off the selected trail. It asks first: y is yes, and any other key no |
 | ?, q | Show the rules, quit |
 
 ## The logbook
 
 A trail enters the logbook with your first move on it. It keeps your attempt, with all that u could take back, your count of hints, your *best*, which is the lowest score of any clear, and your *best unaided*, which only counts clears from before your first hint on that trail. The heading counts the trails with a best, and the stars of each best unaided.
 
-It's saved as you play, in the folder `mules` under `$XDG_STATE_HOME`, or else under `~/.local/state`. Quitting or closing the terminal loses nothing, and a kill or a crash loses the last second at most. If it isn't being saved, play goes on, and the last row says why:
+To be rid of a trail that you've given up on, select it and press x, then y. Its row goes, and so does its attempt, beyond the reach of u. It starts afresh however you next reach it, and has a row again from your first move there. Only its count of hints is kept, so that a later clear isn't called unaided. A trail with a best can't be struck off.
+
+The logbook is saved as you play, in the folder `mules` under `$XDG_STATE_HOME`, or else under `~/.local/state`. Quitting or closing the terminal loses nothing, and a kill or a crash loses the last second at most. If it isn't being saved, play goes on, and the last row says why:
 
 | Not saving: | What it means |
 |-|-|
@@ -88,7 +91,12 @@ That fair moves are made, and that nobody waits, is proved only for trails whose
 - A trail from an earlier run starts with its entry's hints and bests. If not, the logbook is marked as damaged, and one that's marked isn't handed over to be saved.
 - A logbook decodes as the one that was encoded. The checksum around that, and all that touches the disk, is only tested.
 
-These are about calls that return. They don't say that a search for a trail or a hint ends, and they stop short of the keyboard and the screen.
+**Proved of striking off** (src/logbook_view.stet, src/app.stet and src/logbook.stet):
+- Asking changes no trail, and nor does any answer but y. A y changes no game or entry but those of the trail that was asked about, and leaves the current trail, the way back and the trail last shown as they were.
+- Striking an entry off the logbook changes neither total, and is refused if, and only if, the entry has a best.
+- A struck-off trail's game is at its start, with nothing for u to bring back and with its count of hints, even if it's scouted later.
+
+These are about calls that return. They don't say that a search for a trail or a hint ends, and apart from that y, they stop short of the keyboard and the screen.
 
 **Proved of the screen** (src/view.stet): each time that it handles a key or a timer, it runs at most one search, which is told to give up after at most 400,000 positions. That a search does give up, and how soon keys are answered, is only tested.
 
@@ -100,6 +108,7 @@ These are about calls that return. They don't say that a search for a trail or a
 - Saving, the lock and the notices. src/saver.tests runs the whole program on a simulated machine, with two copies at once, each way of quitting, kills, power cuts, and a disk that's full, failing or hung. src/logfile.tests damages each byte of a file. test/run.stet runs the built program with 2,000 trails.
 - That the logbook is brought up to date after every key, and so that bests and attempts last from run to run. src/view.tests compares them with a player's own tally over random runs.
 - The logbook's page, with its totals and its order.
+- That x's question names the selected trail and gets the next key, that y then does strike it off, and that this is saved.
 - Where n, p, +, - and Enter lead, and which puzzles count as the same.
 - That the generator finds a trail of its level's kind, and that a number always gives the same one.
 - Which key gives which command, who is selected, the stars, the messages and the picture.
