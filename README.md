@@ -79,26 +79,28 @@ That fair moves are made, and that nobody waits, is proved only for trails whose
 - The position and the score are those of the moves that haven't been undone, played from the start.
 - The score has a step for each move in which anyone changed spots, a knot for each in which a loose mule was tied on, and nothing else. A step is 1 point and a knot 5.
 - Undo takes back just the last move, and restart all of them. Neither takes back the count of hints. A hint makes at most one move, and is counted if it does.
-- A restart with no moves made changes nothing. After any other, undo brings the game back as it was, and only a move gives that up.
-- Only a move that clears the trail changes a best, which becomes the lower of the old best and that clear's score. So it never gets worse. The best unaided changes in the same way while no hint has been counted, and never after.
-- A game that's resumed from its own entry, on the same puzzle, has the same moves, position, score, hints and bests, and the same moves put aside by a restart. That its selection and its dead end come back too is only tested.
-- A dead end is only reported if a search, from this position or an earlier one of this attempt, answered that there's no way through, and didn't just give up. That the search is right is only tested.
+- A restart with no moves made changes nothing. After any other, undo brings the game back as it was, until you make a move or strike the trail off.
+- A best changes only when a move clears the trail, and becomes the lower of the old best and that score. The best unaided does the same until your first hint on that trail, and never changes after it.
+- Writing a game down as a logbook entry, and resuming it on the same puzzle, keeps its moves, position, score, hints and bests, and the moves that a restart put aside. That the selected handler and a dead end's warning come back too is only tested.
+- A dead end is reported only after a search found no way through, from this position or an earlier one of this attempt. A search that gives up doesn't count.
 
-**Proved of changing trails** (src/app.stet): scouting, and going to a new trail, to another level, onward, back or to one from the logbook, leave the logbook and the game on every trail as they were, with moves, score, selection, bests and count of hints. Which trail they go to is only tested.
+**Proved of changing trails** (src/app.stet): going to another trail in any way, and finding ("scouting") it, change no entry in the logbook. Your game on every trail keeps its moves, score, selected handler, bests and count of hints.
 
 **Proved of the logbook in memory** (src/app.stet and src/logbook.stet):
-- Bringing it up to date enters the game on the screen, if that has a move or an entry already, and changes no other trail's entry.
-- A trail from an earlier run starts with its entry's hints and bests. If not, the logbook is marked as damaged, and one that's marked isn't handed over to be saved.
-- A logbook decodes as the one that was encoded. The checksum around that, and all that touches the disk, is only tested.
+- An update writes down the game on the screen, if that has a move or an entry already, and changes no other trail's entry.
+- A trail from an earlier run either gets back its hints and bests, or the logbook counts as damaged and is no longer handed over to be saved. That a sound logbook never counts as damaged, and that the trail gets back its moves, is only tested.
+- Turning a logbook into bytes and back gives the same logbook. Its checksum, and all that touches the disk, is only tested.
 
 **Proved of striking off** (src/logbook_view.stet, src/app.stet and src/logbook.stet):
 - Asking changes no trail, and nor does any answer but y. A y changes no game or entry but those of the trail that was asked about, and leaves the current trail, the way back and the trail last shown as they were.
-- Striking an entry off the logbook changes neither total, and is refused if, and only if, the entry has a best.
+- Striking off a trail's entry changes neither total in the heading, and is refused if, and only if, the trail has a best.
 - A struck-off trail's game is at its start, with nothing for u to bring back and with its count of hints, even if it's scouted later.
 
-These are about calls that return. They don't say that a search for a trail or a hint ends, and apart from that y, they stop short of the keyboard and the screen.
+The last two are proved of the code that strikes off, but it's only tested that y runs that code and does nothing else to the trail. So it's only tested that the key itself can't lose a best or change a total.
 
-**Proved of the screen** (src/view.stet): each time that it handles a key or a timer, it runs at most one search, which is told to give up after at most 400,000 positions. That a search does give up, and how soon keys are answered, is only tested.
+**Proved of the screen** (src/view.stet): one pass of its code runs at most one search, which is told to give up after at most 400,000 positions. A key causes several passes, and it isn't proved that only one of them searches.
+
+**Where the proofs stop:** they don't say that a search for a trail or a hint ends, or how soon a key is answered. Nor do they cover what's drawn, or what a key does, apart from the answer to x's question.
 
 **Checked at run time:** every trail offered has been solved. Its solution is replayed by the player's rules to get par. It's proved that no puzzle is made without passing that check, and that those moves then leave nobody on the trail and score par. Each starting position is checked too.
 
@@ -108,7 +110,8 @@ These are about calls that return. They don't say that a search for a trail or a
 - Saving, the lock and the notices. src/saver.tests runs the whole program on a simulated machine, with two copies at once, each way of quitting, kills, power cuts, and a disk that's full, failing or hung. src/logfile.tests damages each byte of a file. test/run.stet runs the built program with 2,000 trails.
 - That the logbook is brought up to date after every key, and so that bests and attempts last from run to run. src/view.tests compares them with a player's own tally over random runs.
 - The logbook's page, with its totals and its order.
-- That x's question names the selected trail and gets the next key, that y then does strike it off, and that this is saved.
+- That x's question names the selected trail and gets the next key, and that striking off is saved.
+- That a search gives up when it's told to, and that keys are read during scouting.
 - Where n, p, +, - and Enter lead, and which puzzles count as the same.
 - That the generator finds a trail of its level's kind, and that a number always gives the same one.
 - Which key gives which command, who is selected, the stars, the messages and the picture.
