@@ -17,3 +17,19 @@ I saw each of these, and none clearly breaks a rule. PAR is → → → Tab ← 
 5. **Stars can still be earned unaided after hints on the same puzzle.** Hints in a second window aren't saved, so PAR in the first then earns three. After hints on trail 1, so does PAR on trail 65, which is the same puzzle. Level 1 has only 53 different puzzles in its first 300 numbers, and each number counts in the heading.
 
 A hint gave up in 87 of about 2,500 thoroughly scrambled positions at levels 5 and 6. All 87 had a way through, so I never met the unannounced dead end that README.md allows for.
+
+## 2027-01-09, at d199b53: no bug found
+
+I looked where the review above didn't, with the built program on a terminal and a new model of the rules. I tried:
+- **Par at level 5.** It agreed with the model on all of trails 0 to 149.
+- **Dead ends that might go unannounced.** I listed every position of 182 trails from the other six levels. Only a delivery or a going home ever led into a dead end, and the largest held 3,842 positions, far below the limit of 400,000. Level 5 has too many to list, so on 49 trails I took the first deliveries and goings home that a search reached, and the largest there held 174. I typed in 72 dead ends, from all seven levels. Each was announced on its last key and no sooner, came back after r, q, a new start and u, and went with one more u, after which hints cleared the trail.
+- **A logbook from the version before striking off** (336e45b). Its bests, hints, restarted attempt and dead end all came back. That version can't read today's file, and leaves it alone.
+- **Denied and failing writes:** ten sets of permissions on the file, its folder and the one above, and a limit on file size in place of a full disk. The notice was right each time, and nothing already saved was lost. Also a folder deleted under one copy and begun again by another, a logbook put back from a copy, 80 kills around saves, and a path that isn't UTF-8.
+- **The terminal:** one that stops reading, one that's closed with SIGHUP ignored, SIGQUIT, pipes, other values of `TERM`, and wrong options. In the logbook, clicks, the wheel, Tab, Home, End and resizing. In 25 random runs, keys sent all at once gave the same screen and file as keys sent singly.
+- **Waiting, on the screen itself.** Level 6, trail 131 and level 7, trail 13 each showed within 4 s, and scouting went on behind the rules and a long logbook. After 2,500 trails in one run, a move took under 20 ms, and the game had used 16 MB.
+
+### For the owner to decide
+The five above still stand, since the code is unchanged. I saw these two as well, and neither clearly breaks a rule.
+
+6. **A failed save isn't tried again until the next change, or quitting.** I made writing fail, played PAR, made it work again, and waited ten seconds. The notice still said "can't write the logbook", and after `kill -9` the clear and its best were gone. README.md says when it tries again, but also that a kill "loses the last second at most". Should it try every few seconds?
+7. **Quitting can print an error although all was saved.** I started with no logbook and `XDG_STATE_HOME` read-only, pressed →, made it writable, and pressed → again. The notice went, and both moves were saved, but q printed "Fs.mkdir failed: denied (said once an hour)". A `mules` folder that's read-only for a while gives "A save was denied…" in the same way. A player could take either to mean that their moves were lost.
