@@ -1,8 +1,9 @@
 // These run the real main on a simulated machine, as several copies in turn or at once.
+import file_details
 import extra/tui
 import server/scenarios {
-  DiskFault, HostProcess, becomes_true, read_file, read_file_bytes, set_disk_fault, start_command,
-  wait, write_file,
+  DiskFault, HostProcess, becomes_true, main_host, read_file, read_file_bytes, set_disk_fault,
+  start_command, wait, write_file,
 }
 import ./game { Game }
 import ./generator { generate }
@@ -10,6 +11,7 @@ import ./logbook { TrailId }
 import ./main
 
 const logbook_path = "/home/ann/.local/state/mules/logbook"
+const cannot_write = "Not saving: can't write the logbook"
 const first_trail = "--level 1 --trail 1"
 
 // This clears level 1, trail 1 with Score 13. The arrow keys are written as < > ^ and v.
@@ -339,5 +341,57 @@ test "Ctrl-C quits at the question, and other control keys only take it away" wi
     game.send("\x03")
     expect game.process.wait_for_exit(1s) == 130
     _ = launch("", ["Steps 2"])
+  })
+}
+
+fn set_folder_writable(is_writable: Bool) {
+  mode = if is_writable { 0o755 } else { 0o555 }
+  main_host().run_function(() => file_details.chmod("/home/ann/.local/state/mules", mode))
+}
+
+test "a clear that couldn't be written is saved with no key pressed" with scenarios {
+  at_home(() => {
+    game = launch(first_trail)
+    game.press("><", ["Steps 2"])
+    set_folder_writable(false)
+    game.press(par_keys, ["Best 15 · Par 13", cannot_write])
+    wait(5s)
+    set_folder_writable(true)
+    wait(2s)
+    expect not game.shows(["Not saving"])
+    game.process.signal(:kill)
+    _ = launch("", ["Steps 15", "Best 15 · Par 13"])
+  })
+}
+
+test "striking off that couldn't be written is saved with the logbook still open" with scenarios {
+  at_home(() => {
+    game = launch(first_trail)
+    game.press(">>", ["Steps 2"])
+    set_disk_fault(:full)
+    game.press("lxy", ["No trails yet.", cannot_write])
+    set_disk_fault(:ok)
+    wait(2s)
+    expect game.shows(["No trails yet."]) and not game.shows(["Not saving"])
+    game.process.signal(:kill)
+    launch("", ["Steps 0"]).press("l", ["No trails yet."])
+  })
+}
+
+test "trying again never replaces a logbook from elsewhere" with scenarios {
+  at_home(() => {
+    launch(first_trail).quit(">>>")
+    other = read_file_bytes(logbook_path) else panic("it was saved")
+    scenarios.remove_file(logbook_path)
+
+    game = launch(first_trail)
+    game.press(">", ["Steps 1"])
+    write_file(logbook_path, other)
+    game.press(">", ["Steps 2", cannot_write])
+    wait(5s)
+    expect game.shows([cannot_write]) and read_file_bytes(logbook_path) == other
+    game.quit()
+    expect game.process.stderr() == "mules: can't write the logbook\n"
+    _ = launch("", ["Steps 3"])
   })
 }
