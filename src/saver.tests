@@ -1,5 +1,7 @@
 // These run the real main on a simulated machine, as several copies in turn or at once.
+import bytes
 import file_details
+import io
 import extra/tui
 import server/scenarios {
   DiskFault, HostProcess, becomes_true, main_host, read_file, read_file_bytes, set_disk_fault,
@@ -393,5 +395,127 @@ test "trying again never replaces a logbook from elsewhere" with scenarios {
     game.quit()
     expect game.process.stderr() == "mules: can't write the logbook\n"
     _ = launch("", ["Steps 3"])
+  })
+}
+
+type Breakdown = full | failing | hung | read_only | gone
+type Page = trail | logbook | rules | too_small
+
+type Turn =
+  | move
+  | strike_off
+  | break_disk(Breakdown)
+  | mend_disk
+  | pause(tenths: u8)
+  | play_on
+  | rest(Page)
+
+type Turns = List<Turn> where it.size <= 12
+
+// A player on the first trail, who counts the steps that the logbook ought to hold.
+type Sitting { game: Window, steps: Int = 0, breakdown: Breakdown? = none }
+
+fn steps_on_disk() -> Int? {
+  contents = try read_file_bytes(logbook_path)
+  logbook = try bytes.try_decode<Logbook>(contents[4..])
+  logbook.entries.get(TrailId { level: :meeting, number: 1 })?.attempt.moves.size else 0
+}
+
+fn disk_changes() -> Int { main_host().edit_disk(disk => disk.changes_tried) }
+
+fn Sitting.move(edit self) {
+  @game.send(if @steps % 2 == 0 { ">" } else { "<" })
+  @steps += 1
+  wait(40ms)
+}
+
+// The folder is put aside, and a file takes its name, or else it's put back.
+fn set_folder_gone(is_gone: Bool) {
+  main_host().run_function(() => if is_gone {
+    io.rename("/home/ann/.local/state/mules", "/home/ann/aside")
+    io.save("/home/ann/.local/state/mules", "")
+  } else {
+    io.remove("/home/ann/.local/state/mules")
+    io.rename("/home/ann/aside", "/home/ann/.local/state/mules")
+  })
+}
+
+fn Sitting.break_disk(edit self, how: Breakdown) {
+  @mend_disk()
+  @breakdown = how
+  match how {
+    :full => set_disk_fault(:full, optional: true)
+    :failing => set_disk_fault(:error, optional: true)
+    :hung => set_disk_fault(:stalled("/home/ann"), optional: true)
+    :read_only => set_folder_writable(false)
+    :gone => set_folder_gone(true)
+  }
+}
+
+fn Sitting.mend_disk(edit self) {
+  match @breakdown.take() else return {
+    :full | :failing | :hung => set_disk_fault(:ok)
+    :read_only => set_folder_writable(true)
+    :gone => set_folder_gone(false)
+  }
+}
+
+// Keeps moving for two seconds, by when the moves from before that have to be saved.
+fn Sitting.play_on(edit self) {
+  owed = @steps
+  for _ in 0..10 {
+    @move()
+    wait(160ms)
+  }
+
+  if @breakdown is none {
+    expect steps_on_disk() is some(saved) and owed <= saved <= @steps
+  }
+}
+
+// The disk is mended while the page shows. All has to be saved two seconds later, and nothing
+// written after that.
+fn Sitting.rest(edit self, page: Page) {
+  toggle = match page {
+    :logbook => "l"
+    :rules => "?"
+    :trail | :too_small => ""
+  }
+
+  @game.send(toggle)
+  if page is :too_small { @game.process.resize(60, 24) }
+  wait(40ms)
+  @mend_disk()
+  wait(2s)
+  expect steps_on_disk() == @steps and not @game.shows(["Not saving"])
+  changes = disk_changes()
+  wait(2s)
+  expect disk_changes() == changes
+  @game.process.resize(80, 24)
+  wait(40ms)
+  @game.send(toggle)
+}
+
+fn Sitting.take_turn(edit self, turn: Turn) {
+  match turn {
+    :move => @move()
+    :strike_off => {
+      @game.send("lxyl")
+      @steps = 0
+      wait(40ms)
+    }
+    :break_disk(how) => @break_disk(how)
+    :mend_disk => @mend_disk()
+    :pause(tenths) => wait(100ms * Int(tenths))
+    :play_on => @play_on()
+    :rest(page) => @rest(page)
+  }
+}
+
+test "nothing stays unsaved for two seconds while writing works" (turns: Turns) with scenarios {
+  at_home(() => {
+    var sitting = Sitting { game: launch(first_trail) }
+    for turn in turns { sitting.take_turn(turn) }
+    sitting.rest(:trail)
   })
 }
