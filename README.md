@@ -55,7 +55,7 @@ The logbook is saved as you play, in the folder `mules` under `$XDG_STATE_HOME`,
 |-|-|
 | open in another window | Another copy has the logbook, so this one plays as with `--no-save` |
 | can't read the logbook | It's damaged, or you may not read it. It's left untouched, and the game plays as with `--no-save` |
-| can't write the logbook | The disk may be full, or the folder read-only. The next change tries again, and so does quitting |
+| can't write the logbook | The disk may be full, or the folder read-only. The game keeps trying by itself. Within two seconds of writing working again, all is saved and the notice goes |
 
 **To start afresh,** quit every copy of the game, and move that folder away or delete it:
 

@@ -64,10 +64,10 @@ pub fn Logfile.save(edit self, logbook: Logbook) fails Trouble {
   if @lock is none { @lock = lock_folder(@folder) else fail Trouble.unwritable }
   contents = encode(logbook)
   checksum = contents.be32(0) else panic("it begins with a checksum")
-  @replaceable.push(checksum)
   (folder, replaceable) = (@folder, @replaceable)
   on_disk(() => replace_own(folder, replaceable, contents)) catch e {
     if e is Trouble(trouble) { fail trouble }
+    @replaceable.push_unique(checksum)
 
     // The folder has gone, so the lock is no longer on it.
     if e is io.Error { reason: :missing | :not_folder, .. } { @lock = none }

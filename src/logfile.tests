@@ -101,6 +101,14 @@ test "a logbook that another copy has begun meanwhile isn't replaced" {
   expect Fs.files[path] == encode(logbook_after(13))
 }
 
+test "a logbook from elsewhere doesn't become this run's by matching one of its tries" {
+  var file = opened()
+  file.save(logbook_after(1))
+  Fs.files[path] = encode(logbook_after(3))
+  for hints in [2, 3, 3, 4] { expect file.save(logbook_after(hints)) fails :unwritable }
+  expect Fs.files[path] == encode(logbook_after(3))
+}
+
 test "a logbook that's damaged during a run is left as it is" {
   var file = opened()
   file.save(logbook_after(1))

@@ -8,6 +8,9 @@ import ./logfile { Logfile, Trouble }
 // A key that's held down mustn't rewrite the file each time that it repeats.
 const pause_between_saves = 200ms
 
+// This is soon enough to save within two seconds of the disk's recovery, and mostly idle.
+const pause_after_failure = 500ms
+
 pub const trouble_changed = tasks.Notify.new()
 const tray_changed = tasks.Notify.new()
 
@@ -21,7 +24,8 @@ pub locked port Saver = Tray {
   put_opened,
   hand_in,
   has_news,
-  take_news,
+  begin_save,
+  end_save,
   trouble,
   report,
   close,
@@ -31,6 +35,7 @@ pub locked port Saver = Tray {
 pub type Tray {
   opened: Frozen<Logbook>? = none,
   news: Frozen<Logbook>? = none,
+  being_saved: Frozen<Logbook>? = none,
   trouble: Trouble? = none,
   is_closed: Bool = false,
 }
@@ -50,7 +55,24 @@ pub fn Tray.hand_in(edit self, take logbook: Frozen<Logbook>) {
 
 fn Tray.has_news(self) -> Bool { @news is not none }
 
-fn Tray.take_news(edit self) -> Frozen<Logbook>? { @news.take() }
+// The latest logbook that was handed in, until it has been saved.
+spec fn Tray.owed(self) -> Frozen<Logbook>? { @news else @being_saved }
+
+fn Tray.begin_save(edit self) -> Frozen<Logbook>? {
+  claim result == (old self).owed() and @owed() == (old self).owed()
+
+  if @news.take() is some(logbook) { @being_saved = logbook }
+  @being_saved
+}
+
+fn Tray.end_save(edit self, trouble: Trouble?) {
+  // Only a save that worked, with nothing handed in meanwhile, leaves the saver with no more to do.
+  claim if trouble is none { @news == old @news } else { @news == (old self).owed() }
+
+  tried = @being_saved.take()
+  if trouble is not none and @news is none { @news = tried }
+  @report(trouble)
+}
 
 pub fn Tray.trouble(self) -> Trouble? { @trouble }
 
@@ -99,21 +121,18 @@ fn open_and_save(folder: Path?) {
   save_until_closed(file)
 }
 
-// A save that fails is tried again at the next change, and at the end.
+// A save that fails is tried again until it works, and once more at the end.
 fn save_until_closed(take opened: Logfile) {
-  var file = opened, unsaved: Frozen<Logbook>? = none
+  var file = opened
   loop {
     _ = tray_changed.wait_until(() => Saver.has_news() or Saver.is_closed())
     is_last = Saver.is_closed()  // Ask first, since nothing is handed in after that.
-    if Saver.take_news() is some(logbook) { unsaved = logbook }
-    if unsaved is some(logbook) {
-      trouble = try_to_save(edit file, logbook.value)
-      Saver.report(trouble)
-      if trouble is none { unsaved = none }
-    }
-
+    logbook = Saver.begin_save() else return
+    trouble = try_to_save(edit file, logbook.value)
+    Saver.end_save(trouble)
     if is_last { return }
-    _ = tray_changed.wait_until(pause_between_saves, () => Saver.is_closed())
+    pause = if trouble is none { pause_between_saves } else { pause_after_failure }
+    _ = tray_changed.wait_until(pause, () => Saver.is_closed())
   }
 }
 
