@@ -398,6 +398,69 @@ test "trying again never replaces a logbook from elsewhere" with scenarios {
   })
 }
 
+// Returns whether the game has given the terminal back to the shell.
+fn Window.has_left_screen(self) -> Bool { @process.terminal_output().ends_with("\x1b[?1049l") }
+
+// Presses Ctrl-Z after the keys, and returns how long the game took to suspend. A simulated process
+// would resume by itself, so it's stopped as soon as it has left the screen.
+fn Window.suspend(self, keys_before: Str = "") -> Duration {
+  pressed = Clock.monotonic()
+  @send("{keys_before}\x1a")
+  while not @has_left_screen() {
+    expect Clock.monotonic() - pressed < 2s
+    wait(5ms)
+  }
+
+  @process.signal(:stop)
+  Clock.monotonic() - pressed
+}
+
+test "Ctrl-Z saves a quick clear before it suspends" with scenarios {
+  at_home(() => {
+    game = launch(first_trail)
+    if each(true, false) {
+      for key in par_keys.chars {
+        game.send("{key}")
+        wait(40ms)
+      }
+
+      _ = game.suspend()
+    } else {
+      _ = game.suspend(par_keys)
+    }
+
+    game.process.signal(:kill)
+    _ = launch("", ["Steps 13", "Best 13 · Par 13"])
+  })
+}
+
+test "Ctrl-Z suspends although the disk fails or hangs, and fg goes on trying" with scenarios {
+  at_home(() => {
+    game = launch(first_trail)
+    game.press(">", ["Steps 1"])
+    set_disk_fault(each(DiskFault.full, DiskFault.stalled("/home/ann")))
+    _ = game.suspend(">")
+    wait(each(1s, 1m))
+    set_disk_fault(:ok)
+    game.process.signal(:cont)
+    wait(2s)
+    expect game.shows(["Steps 2"]) and not game.shows(["Not saving"])
+    game.process.signal(:kill)
+    _ = launch("", ["Steps 2"])
+  })
+}
+
+test "Ctrl-Z suspends at once with nothing owed, or in a run that isn't saving" with scenarios {
+  at_home(() => {
+    saving = launch(first_trail)
+    saving.press(">", ["Steps 1"])
+    expect launch(first_trail, ["open in another window"]).suspend(">") < 50ms
+    expect launch("--no-save {first_trail}").suspend(">") < 50ms
+    changes = disk_changes()
+    expect saving.suspend() < 50ms and disk_changes() == changes
+  })
+}
+
 type Breakdown = full | failing | hung | read_only | gone
 type Page = trail | logbook | rules | too_small
 
