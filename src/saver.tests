@@ -472,6 +472,7 @@ type Turn =
   | pause(tenths: u8)
   | play_on
   | rest(Page)
+  | suspend(Page)
 
 type Turns = List<Turn> where it.size <= 12
 
@@ -536,9 +537,7 @@ fn Sitting.play_on(edit self) {
   }
 }
 
-// The disk is mended while the page shows. All has to be saved two seconds later, and nothing
-// written after that.
-fn Sitting.rest(edit self, page: Page) {
+fn Sitting.on_page(edit self, page: Page, act: fn(edit Sitting)) {
   toggle = match page {
     :logbook => "l"
     :rules => "?"
@@ -548,15 +547,28 @@ fn Sitting.rest(edit self, page: Page) {
   @game.send(toggle)
   if page is :too_small { @game.process.resize(60, 24) }
   wait(40ms)
+  act(edit self)
+  @game.process.resize(80, 24)
+  wait(40ms)
+  @game.send(toggle)
+}
+
+// A suspended game can't save, so all has to be saved by then if writing works.
+fn Sitting.suspend(self) {
+  _ = @game.suspend()
+  if @breakdown is none { expect steps_on_disk() == @steps }
+  @game.process.signal(:cont)
+  wait(1s)
+}
+
+// Mends the disk. All has to be saved two seconds later, and nothing written after that.
+fn Sitting.rest(edit self) {
   @mend_disk()
   wait(2s)
   expect steps_on_disk() == @steps and not @game.shows(["Not saving"])
   changes = disk_changes()
   wait(2s)
   expect disk_changes() == changes
-  @game.process.resize(80, 24)
-  wait(40ms)
-  @game.send(toggle)
 }
 
 fn Sitting.take_turn(edit self, turn: Turn) {
@@ -571,7 +583,8 @@ fn Sitting.take_turn(edit self, turn: Turn) {
     :mend_disk => @mend_disk()
     :pause(tenths) => wait(100ms * Int(tenths))
     :play_on => @play_on()
-    :rest(page) => @rest(page)
+    :rest(page) => @on_page(page, (edit it) => it.rest())
+    :suspend(page) => @on_page(page, (edit it) => it.suspend())
   }
 }
 
@@ -579,6 +592,6 @@ test "nothing stays unsaved for two seconds while writing works" (turns: Turns) 
   at_home(() => {
     var sitting = Sitting { game: launch(first_trail) }
     for turn in turns { sitting.take_turn(turn) }
-    sitting.rest(:trail)
+    sitting.rest()
   })
 }
