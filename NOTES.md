@@ -22,7 +22,7 @@
 16. No trouble with the logbook stops me playing, or destroys what it held.
 17. No trail is struck off unless I answered y to the question that named it.
 18. Striking off a trail changes no other trail, and neither total in the heading.
-19. In a run that's saving, nothing stays unsaved for over two seconds while writing works, whether I play on or wait.
+19. In a run that's saving, nothing stays unsaved for over two seconds while writing works, whether I play on, wait or press Ctrl-Z.
 
 ## Other rules that a player would notice
 - A delivered mule stays at its stop, off the trail, so that the next one is last.
@@ -49,6 +49,7 @@
 - A notice about saving has the last row of every screen. In a window of 22 rows, the picture gives up its river to make room.
 - A copy that starts with "open in another window" or "can't read the logbook" saves nothing for the whole run, and keeps its notice, even if the other copy quits.
 - A save that fails is tried again every half second. With nothing owed, nothing is written.
+- Ctrl-Z waits a second and a half at most for its save, and no longer than it takes to fail.
 - If the logbook's folder can't be made, the notice is "can't write the logbook". Quitting tries once more to write, and says so if that fails.
 - A run only replaces a logbook that it read or wrote itself. If another has turned up in its place, the run can't write, and if that one is damaged, it can't read. Each try looks again.
 - A saved attempt that doesn't replay on its trail counts as damage, from when that trail is reached. That trail starts afresh, and the run saves nothing more.

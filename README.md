@@ -49,7 +49,9 @@ A trail enters the logbook with your first move on it. It keeps your attempt, wi
 
 To be rid of a trail that you've given up on, select it and press x, then y. Its row goes, and so does its attempt, beyond the reach of u. It starts afresh however you next reach it, and has a row again from your first move there. Only its count of hints is kept, so that a later clear isn't called unaided. A trail with a best can't be struck off.
 
-The logbook is saved as you play, in the folder `mules` under `$XDG_STATE_HOME`, or else under `~/.local/state`. Quitting or closing the terminal loses nothing, and a kill or a crash loses the last second at most. If it isn't being saved, play goes on, and the last row says why:
+The logbook is saved as you play, in the folder `mules` under `$XDG_STATE_HOME`, or else under `~/.local/state`. Quitting or closing the terminal loses nothing, and a kill or a crash loses the last second at most. Ctrl-Z saves before it suspends the game. If that fails or the disk doesn't answer, the game suspends all the same, within two seconds, and goes on trying after `fg`. A game that's stopped from outside, as by `kill -STOP`, can't save until it's continued.
+
+If the logbook isn't being saved, play goes on, and the last row says why:
 
 | Not saving: | What it means |
 |-|-|

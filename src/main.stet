@@ -41,9 +41,21 @@ fn first_app(options: Options, logbook: Logbook) -> App {
   App.new(level, options.trail else u32(Random.below(random_trails)), logbook)
 }
 
+// The saver's thread stops with the rest of the program, so Ctrl-Z has it save first.
+type SavingScreen {}
+
+SavingScreen is ScreenIo {
+  forward size, palette, is_full_screen, hold, release, draw, write, read, wait_for_resize
+
+  fn suspend(self) -> ScreenIo.suspend {
+    saver.flush()
+    ScreenIo.suspend()
+  }
+}
+
 fn play(screen: terminal.Screen, options: Options, logbook: Logbook) -> ui.Ending {
   var app = first_app(options, logbook)
-  with ScreenIo = screen.io() {
+  with ScreenIo = screen.io(), ScreenIo = SavingScreen {} {
     ui.run(
       edit app,
       ui.Options { redraw_on: saver.trouble_changed },

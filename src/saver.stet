@@ -11,6 +11,9 @@ const pause_between_saves = 200ms
 // This is soon enough to save within two seconds of the disk's recovery, and mostly idle.
 const pause_after_failure = 500ms
 
+// Ctrl-Z has to suspend the game within two seconds, whatever the disk does.
+const wait_for_flush = 1.5s
+
 pub const trouble_changed = tasks.Notify.new()
 const tray_changed = tasks.Notify.new()
 
@@ -24,6 +27,9 @@ pub locked port Saver = Tray {
   put_opened,
   hand_in,
   has_news,
+  rush,
+  is_rushed,
+  has_tried,
   begin_save,
   end_save,
   trouble,
@@ -34,22 +40,25 @@ pub locked port Saver = Tray {
 
 pub type Tray {
   opened: Frozen<Logbook>? = none,
+  is_saving: Bool = false,
   news: Frozen<Logbook>? = none,
   being_saved: Frozen<Logbook>? = none,
+  // Someone is waiting for the next save, so it mustn't be put off.
+  is_rushed: Bool = false,
   trouble: Trouble? = none,
   is_closed: Bool = false,
 }
 
 fn Tray.opened(self) -> Frozen<Logbook>? { @opened }
 
-fn Tray.put_opened(edit self, take logbook: Logbook) {
-  @opened = Frozen.of(logbook)
+fn Tray.put_opened(edit self, take logbook: Logbook, is_saving: Bool) {
+  (@opened, @is_saving) = (Frozen.of(logbook), is_saving)
   tray_changed.wake_all()
 }
 
 // Has this logbook saved soon, in place of any earlier one that's still waiting.
 pub fn Tray.hand_in(edit self, take logbook: Frozen<Logbook>) {
-  @news = logbook
+  if @is_saving { @news = logbook }
   tray_changed.wake_all()
 }
 
@@ -58,9 +67,20 @@ fn Tray.has_news(self) -> Bool { @news is not none }
 // The latest logbook that was handed in, until it has been saved.
 spec fn Tray.owed(self) -> Frozen<Logbook>? { @news else @being_saved }
 
+fn Tray.rush(edit self) {
+  @is_rushed = true
+  tray_changed.wake_all()
+}
+
+fn Tray.is_rushed(self) -> Bool { @is_rushed }
+
+// Returns whether nothing is owed, or else a try that began after the last rush has ended.
+fn Tray.has_tried(self) -> Bool { @being_saved is none and (@news is none or not @is_rushed) }
+
 fn Tray.begin_save(edit self) -> Frozen<Logbook>? {
   claim result == (old self).owed() and @owed() == (old self).owed()
 
+  @is_rushed = false
   if @news.take() is some(logbook) { @being_saved = logbook }
   @being_saved
 }
@@ -72,6 +92,7 @@ fn Tray.end_save(edit self, trouble: Trouble?) {
   tried = @being_saved.take()
   if trouble is not none and @news is none { @news = tried }
   @report(trouble)
+  tray_changed.wake_all()
 }
 
 pub fn Tray.trouble(self) -> Trouble? { @trouble }
@@ -109,15 +130,21 @@ pub fn run<R: Copy + Owned>(folder: Path?, play: concurrent fn(Logbook) -> R) ->
   }
 }
 
+// Returns once all that's owed has been saved, or that has failed, or the disk is taking too long.
+pub fn flush() {
+  Saver.rush()
+  _ = tray_changed.wait_until(wait_for_flush, () => Saver.has_tried())
+}
+
 fn play_unsaved(trouble: Trouble) {
   Saver.report(trouble)
-  Saver.put_opened(Logbook {})
+  Saver.put_opened(Logbook {}, is_saving: false)
 }
 
 fn open_and_save(folder: Path?) {
   place = folder else return play_unsaved(:unwritable)
   (file, logbook) = logfile.open(place) catch trouble { return play_unsaved(trouble) }
-  Saver.put_opened(logbook)
+  Saver.put_opened(logbook, is_saving: true)
   save_until_closed(file)
 }
 
@@ -132,7 +159,7 @@ fn save_until_closed(take opened: Logfile) {
     Saver.end_save(trouble)
     if is_last { return }
     pause = if trouble is none { pause_between_saves } else { pause_after_failure }
-    _ = tray_changed.wait_until(pause, () => Saver.is_closed())
+    _ = tray_changed.wait_until(pause, () => Saver.is_rushed() or Saver.is_closed())
   }
 }
 
