@@ -2,87 +2,33 @@
 //
 // Keep this to what needs a real terminal, disk or clock. Test whole screens with a ui.Session.
 import exec
-import net
 import tasks
-import extra/tui
 import /src/game { Game }
 import /src/generator { generate }
 import /src/logbook { Logbook, TrailId }
 import /src/logfile
-
-// Plays the program's output on `screen`, which is a terminal emulator, until that shows `text`.
-fn wait_for(terminal: net.Conn, edit screen: tui.Pane, text: Str) {
-  while not screen.frame(0).text().contains(text) {
-    output = tasks.limit_waits(60s, () => terminal.next()) catch _ { none }
-    _ = screen.push(output else panic("it didn't show {text}, but {screen.frame(0).text()}"))
-  }
-}
-
-fn start(command: exec.Command) -> exec.Child {
-  options = exec.Start {
-    input: :terminal,
-    output: :terminal,
-    rows: 24,
-    columns: 80,
-    // This keeps the logbook in the script's own folder.
-    settings: [exec.EnvVar { name: "XDG_STATE_HOME", value: "." }],
-    input_permit: exec.any_input(),
-  }
-
-  :started(child) = exec.start(command, options) else panic("it didn't start")
-  child
-}
-
-fn quit(child: exec.Child, terminal: net.Conn) {
-  terminal.add("q".bytes)
-
-  // Read to the end, since it can't end while the terminal's buffer is full.
-  while tasks.limit_waits(60s, () => terminal.next()) is not none {}
-  if not exec.wait_for_end(child) is :exited(0) { panic("it didn't end cleanly") }
-}
+import ./window { Window }
 
 fn play_a_little(program: Setting) {
-  child = start("{program} --no-save")
-  terminal = Exec.stream(child, :input) else panic("it has no terminal")
-  var screen = tui.Pane.new(80, 24, 0)
-  wait_for(terminal, edit screen, "Steps 0")
-  terminal.add("\x1b[C".bytes)
-  wait_for(terminal, edit screen, "Steps 1")
+  var window = Window.new("{program} --no-save")
+  _ = window.press("", "Steps 0")
+  _ = window.press("\x1b[C", "Steps 1")
 
   // The hardest level runs the solver at its real size.
-  terminal.add("++++++".bytes)
-  wait_for(terminal, edit screen, "Level 7")
-  wait_for(terminal, edit screen, "Steps 0")
-  quit(child, terminal)
+  _ = window.press("++++++", "Level 7")
+  _ = window.press("", "Steps 0")
+  window.quit()
 }
 
 // This trail takes some ten seconds to find.
 fn quit_while_scouting(program: Setting) {
-  child = start("{program} --no-save --level 6 --trail 131")
-  terminal = Exec.stream(child, :input) else panic("it has no terminal")
-  var screen = tui.Pane.new(80, 24, 0)
-  wait_for(terminal, edit screen, "Scouting")
+  var window = Window.new("{program} --no-save --level 6 --trail 131")
+  _ = window.press("", "Scouting")
   _ = tasks.sleep(300ms)
   asked = Clock.monotonic()
-  quit(child, terminal)
+  window.quit()
   waited = Clock.monotonic() - asked
   if waited > 3s { panic("it took {waited} to quit") }
-}
-
-// One copy of the program, with what its terminal shows.
-type Window { child: exec.Child, screen: tui.Pane }
-
-fn Window.new(command: exec.Command) -> Window {
-  Window { child: start(command), screen: tui.Pane.new(80, 24, 0) }
-}
-
-// Returns how long it took to show the text.
-fn Window.press(edit self, keys: Str, text: Str) -> Duration {
-  pressed = Clock.monotonic()
-  terminal = Exec.stream(@child, :input) else panic("it has no terminal")
-  terminal.add(keys.bytes)
-  wait_for(terminal, edit @screen, text)
-  Clock.monotonic() - pressed
 }
 
 // Each of the 2,000 trails has an attempt of 100 moves. Only the first is ever resumed.
