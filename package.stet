@@ -5,3 +5,9 @@ limits src/main.stet
   may edit $XDG_STATE_HOME/mules, $HOME/.local/state/mules
   may run nothing
   only src/logfile may use files
+
+// This script puts trouble in the game's way, in a folder of its own.
+limits test/quitting.stet
+  may edit home
+  may run $PROGRAM *, setpriv *
+  only test/quitting may use files

@@ -17,7 +17,7 @@ fn play_a_little(program: Setting) {
   // The hardest level runs the solver at its real size.
   _ = window.press("++++++", "Level 7")
   _ = window.press("", "Steps 0")
-  window.quit()
+  _ = window.quit()
 }
 
 // This trail takes some ten seconds to find.
@@ -26,7 +26,7 @@ fn quit_while_scouting(program: Setting) {
   _ = window.press("", "Scouting")
   _ = tasks.sleep(300ms)
   asked = Clock.monotonic()
-  window.quit()
+  _ = window.quit()
   waited = Clock.monotonic() - asked
   if waited > 3s { panic("it took {waited} to quit") }
 }

@@ -50,10 +50,20 @@ pub fn Window.press(edit self, keys: Str, text: Str) -> Duration {
   Clock.monotonic() - pressed
 }
 
-pub fn Window.quit(edit self) {
+pub fn Window.wait_while_shown(edit self, text: Str) {
+  while @text().contains(text) {
+    if not @read_on() { panic("it still shows {text}") }
+  }
+}
+
+// Returns what it printed once it had given the screen back.
+pub fn Window.quit(edit self) -> Text {
   @send("q")
 
   // Read to the end, since it can't end while the terminal's buffer is full.
   while @read_on() {}
   if not exec.wait_for_end(@child) is :exited(0) { panic("it didn't end cleanly") }
+  printed =
+    @output.utf8_lossy().split_text("\x1b[?1049l").last() else panic("there's always a part")
+  printed.replace("\r\n", "\n")
 }
