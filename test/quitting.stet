@@ -66,7 +66,88 @@ fn with_a_read_only_folder() {
   expect_saved_steps(1)
 }
 
+// The first two are there before the game's folder is. The rest befall a logbook during a run.
+type Mishap =
+  | read_only_state
+  | read_only_home
+  | read_only_folder
+  | closed_folder
+  | read_only_file
+  | unreadable_file
+  | file_for_folder
+  | folder_for_file
+  | damaged_file
+
+fn cause(mishap: Mishap) {
+  match mishap {
+    :read_only_state => file_details.chmod("home/state", 0o555)
+    :read_only_home => {
+      io.remove("home/state")
+      file_details.chmod("home", 0o555)
+    }
+    :read_only_folder => file_details.chmod("home/state/mules", 0o555)
+    :closed_folder => file_details.chmod("home/state/mules", 0o600)
+    :read_only_file => file_details.chmod("home/state/mules/logbook", 0o444)
+    :unreadable_file => file_details.chmod("home/state/mules/logbook", 0o200)
+    :file_for_folder => {
+      io.rename("home/state/mules", "home/aside")
+      io.save("home/state/mules", "")
+    }
+    :folder_for_file => {
+      io.rename("home/state/mules/logbook", "home/aside")
+      io.make_folders("home/state/mules/logbook")
+    }
+    :damaged_file => {
+      io.rename("home/state/mules/logbook", "home/aside")
+      io.save("home/state/mules/logbook", "mule")
+    }
+  }
+}
+
+// This is one step, since the game would begin a new logbook if it found none.
+fn put_back(name: Str) { _ = io.Folder.open_to_edit("home").swap("aside", name) }
+
+fn mend(mishap: Mishap) {
+  match mishap {
+    :read_only_state => file_details.chmod("home/state", 0o755)
+    :read_only_home => file_details.chmod("home", 0o755)
+    :read_only_folder | :closed_folder => file_details.chmod("home/state/mules", 0o755)
+    :read_only_file | :unreadable_file => file_details.chmod("home/state/mules/logbook", 0o644)
+    :file_for_folder => put_back("state/mules")
+    :folder_for_file | :damaged_file => put_back("state/mules/logbook")
+  }
+}
+
+// The last word on saving is true, and nothing else is printed.
+fn quit_after(mishap: Mishap, is_mended: Bool) {
+  Console.print("{mishap}, mended: {is_mended}")
+  start_afresh()
+  steps = if mishap is :read_only_state | :read_only_home { 0 } else { 1 }
+  if steps == 0 { cause(mishap) } else { save_one_step() }
+  var window = launch("Steps {steps}")
+  if steps == 1 { cause(mishap) }
+  _ = window.press(right, "Steps {steps + 1}")
+  _ = window.press("", "Not saving")
+  if is_mended { mend(mishap) }
+
+  // The game may not look above its folder, so it can't tell that making two will be denied.
+  if mishap is :read_only_home {
+    printed = window.quit()
+    last = if is_mended { "mules: the logbook is saved" } else { "mules: can't write the logbook" }
+    if printed.lines().last() != last { panic("quitting printed {printed}") }
+  } else {
+    quit_printing(window, if is_mended { "" } else { "mules: can't write the logbook\n" })
+  }
+
+  if not is_mended { mend(mishap) }
+  expect_saved_steps(if is_mended { steps + 1 } else { steps })
+}
+
 fn main() {
+  for mishap in Mishap.all {
+    for is_mended in [true, false] { quit_after(mishap, is_mended) }
+  }
+
   with_nowhere_for_the_folder_at_first()
   with_a_read_only_folder()
 }

@@ -50,12 +50,6 @@ pub fn Window.press(edit self, keys: Str, text: Str) -> Duration {
   Clock.monotonic() - pressed
 }
 
-pub fn Window.wait_while_shown(edit self, text: Str) {
-  while @text().contains(text) {
-    if not @read_on() { panic("it still shows {text}") }
-  }
-}
-
 // Returns what it printed once it had given the screen back.
 pub fn Window.quit(edit self) -> Text {
   @send("q")
