@@ -23,6 +23,7 @@
 17. No trail is struck off unless I answered y to the question that named it.
 18. Striking off a trail changes no other trail, and neither total in the heading.
 19. In a run that's saving, nothing stays unsaved for over two seconds while writing works, whether I play on, wait or press Ctrl-Z.
+20. What quitting last says about saving is true.
 
 ## Other rules that a player would notice
 - A delivered mule stays at its stop, off the trail, so that the next one is last.
@@ -50,6 +51,8 @@
 - A copy that starts with "open in another window" or "can't read the logbook" saves nothing for the whole run, and keeps its notice, even if the other copy quits.
 - A save that fails is tried again every half second. With nothing owed, nothing is written.
 - Ctrl-Z waits a second and a half at most for its save, and no longer than it takes to fail.
-- If the logbook's folder can't be made, the notice is "can't write the logbook". Quitting tries once more to write, and says so if that fails.
+- If the logbook's folder can't be made, the notice is "can't write the logbook".
+- Quitting lets a save that's under way end, and tries once more if anything is owed. Each has ten seconds on a disk that doesn't answer. If the last fails, quitting says "can't write the logbook", whichever notice was showing.
+- The runtime's line about a denied change can't be kept off if a folder above `mules` is missing and may not be made, or if a change is denied although the permissions had just allowed it. Only in such a run does quitting say "the logbook is saved", or "can't read the logbook" if damage has stopped the saving since. The runtime's line may come before it, or at Ctrl-Z, or not at all.
 - A run only replaces a logbook that it read or wrote itself. If another has turned up in its place, the run can't write, and if that one is damaged, it can't read. Each try looks again.
 - A saved attempt that doesn't replay on its trail counts as damage, from when that trail is reached. That trail starts afresh, and the run saves nothing more.

@@ -10,4 +10,4 @@ limits src/main.stet
 limits test/quitting.stet
   may edit home
   may run $PROGRAM *, setpriv *
-  only test/quitting may use files
+  only src/logfile, test/quitting may use files

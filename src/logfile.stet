@@ -1,9 +1,14 @@
 // The logbook on disk: one file, which is replaced whole, in a folder that one copy locks.
+//
+// The runtime prints a line of its own about a change that's denied, which would alarm a player
+// whose moves were saved later. So this module avoids such changes where it can.
 import bytes
 import cores
 import crc
+import file_details
 import io
 import tasks
+import unix { FileInfo }
 import ./logbook { Logbook }
 
 pub table Trouble | notice: Str {
@@ -40,15 +45,21 @@ fn checksum_of(contents: [u8]) -> u32? {
 pub type Logfile {
   folder: Path,
   // There's none while the folder can't be made.
-  lock: io.Lock?,
+  lock: io.Lock? = none,
   // The checksums of the files that this run may replace: the one that it last read or saved, and
   // those of its failed saves since then, any of which may have reached the disk.
   replaceable: List<u32> = [],
+  // A change was denied all the same, so the runtime may have printed a line about it.
+  pub readonly was_denied: Bool = false,
 }
+
+// The failure of such a change.
+type Denied {}
 
 // Returns an empty logbook if there's none yet, even if there's nowhere to write one.
 pub fn open(folder: Path) -> (Logfile, Logbook) fails Trouble {
-  var file = Logfile { folder, lock: lock_folder(folder) }
+  var file = Logfile { folder }
+  file.lock_folder()
   found = on_disk(() => some(io.read("{folder}/logbook"))) catch e {
     if e is not io.Error { reason: :missing | :not_folder, .. } { fail Trouble.unreadable }
     none
@@ -61,13 +72,15 @@ pub fn open(folder: Path) -> (Logfile, Logbook) fails Trouble {
 }
 
 pub fn Logfile.save(edit self, logbook: Logbook) fails Trouble {
-  if @lock is none { @lock = lock_folder(@folder) else fail Trouble.unwritable }
+  if @lock is none { @lock_folder() }
+  if @lock is none { fail Trouble.unwritable }
   contents = encode(logbook)
   checksum = contents.be32(0) else panic("it begins with a checksum")
   (folder, replaceable) = (@folder, @replaceable)
   on_disk(() => replace_own(folder, replaceable, contents)) catch e {
     if e is Trouble(trouble) { fail trouble }
     @replaceable.push_unique(checksum)
+    if e is Denied(_) { @was_denied = true }
 
     // The folder has gone, so the lock is no longer on it.
     if e is io.Error { reason: :missing | :not_folder, .. } { @lock = none }
@@ -78,24 +91,46 @@ pub fn Logfile.save(edit self, logbook: Logbook) fails Trouble {
 }
 
 fn replace_own(folder: Path, replaceable: [u32], contents: [u8]) {
-  io.update("{folder}/logbook", had => {
+  path: Path = "{folder}/logbook"
+  if is_forbidden(folder, :write) or is_forbidden(path, :read) or is_forbidden(path, :write) {
+    fail Trouble.unwritable
+  }
+
+  // A wait with no end would be logged.
+  io.update(path, wait: wait_for_disk, had => {
     if had is some(there) {
       checksum = checksum_of(there) else fail Trouble.unreadable
       if not replaceable.has(checksum) { fail Trouble.unwritable }
     }
 
     copy contents
-  })
+  }) catch io.Error { reason: :denied, .. } {
+    fail Denied {}
+  }
 }
 
-// Makes the folder if it's missing. Returns none if it can't be made or locked.
-fn lock_folder(folder: Path) -> io.Lock? fails Trouble {
-  on_disk(() => {
-    if not io.exists(folder) { io.make_folders(folder) }
+fn is_forbidden(path: Path, access: unix.Access) -> Bool {
+  FileInfo.check_access(path, access) is :failed(:denied)
+}
+
+// Makes the folder if it's missing. Leaves it unlocked if it can't be made or locked.
+fn Logfile.lock_folder(edit self) fails Trouble {
+  folder = @folder
+  @lock = on_disk(() => {
+    if not io.exists(folder) { make_folder(folder) }
     some(io.lock("{folder}/", wait_for_lock))
   }) catch e {
     if e is io.Error { reason: :busy, .. } { fail Trouble.in_use }
+    if e is Denied(_) { @was_denied = true }
     none
+  }
+}
+
+// The limits don't let the game ask about the folders above its own. But making just the one is
+// denied quietly, so the others are only tried if they're missing.
+fn make_folder(folder: Path) {
+  file_details.make_folder(folder, 0o777) catch io.Error { reason: :missing | :exists, .. } {
+    io.make_folders(folder) catch io.Error { reason: :denied, .. } { fail Denied {} }
   }
 }
 

@@ -2,7 +2,9 @@
 //
 // Runs the puzzle on the terminal until the player quits.
 import cli
+import exec { Exec }
 import io
+import net { Net }
 import screen_io { ScreenIo }
 import settings
 import terminal
@@ -10,7 +12,7 @@ import extra/term_ui as ui
 import ./app { App }
 import ./level { Level }
 import ./logbook { Logbook }
-import ./saver { Saver, Tray }
+import ./saver { LastWord, Saver, Tray }
 import ./view
 
 type LevelNumber = Int where 1 <= it <= Level.all.size
@@ -53,10 +55,12 @@ SavingScreen is ScreenIo {
   }
 }
 
-fn play(screen: terminal.Screen, options: Options, logbook: Logbook) -> ui.Ending {
+type Outcome { ending: ui.Ending, has_found_damage: Bool }
+
+fn play(screen: terminal.Screen, options: Options, logbook: Logbook) -> Outcome {
   var app = first_app(options, logbook)
   with ScreenIo = screen.io(), ScreenIo = SavingScreen {} {
-    ui.run(
+    ending = ui.run(
       edit app,
       ui.Options { redraw_on: saver.trouble_changed },
       (edit draft, edit provider) => {
@@ -64,6 +68,8 @@ fn play(screen: terminal.Screen, options: Options, logbook: Logbook) -> ui.Endin
         if draft.take_logbook_to_save() is some(changed) { Saver.hand_in(changed) }
       },
     )
+
+    Outcome { ending, has_found_damage: app.has_found_damage }
   }
 }
 
@@ -76,27 +82,33 @@ fn logbook_folder() -> Path? {
 
 // Takes over the terminal, runs the view until it ends, and then puts the terminal back. The last
 // save comes before that, so that a second Ctrl-C can't interrupt it.
-fn run_on_screen(options: Options) -> ui.Ending {
-  (ending, received) = terminal.full_screen(time_to_stop, screen => {
+fn run_on_screen(options: Options) -> Outcome {
+  (outcome, received) = terminal.full_screen(time_to_stop, screen => {
     if options.no_save { return play(screen, options, Logbook {}) }
     saver.run(logbook_folder(), logbook => play(screen, options, logbook))
   })
 
   // If a signal stopped the program, it exits by that signal once main has returned.
   if received is some(signal) { Signals.exit_with_signal(signal) }
-  ending
+  outcome
+}
+
+fn say_last(word: LastWord) {
+  Log.line(word.line)
+
+  // The runtime may hold its line about a denial back until the exit, when it would come last.
+  if Saver.was_denied() and Exec.standard_stream(:error) is :ok(stream) { Net.close(stream) }
 }
 
 pub fn main() -> u8 {
   options = cli.read<Options>("mules") catch e { return cli.report(e) }
   with Saver = Tray.new() {
-    ending = run_on_screen(options) catch e {
+    outcome = run_on_screen(options) catch e {
       return io.report(1, "mules: can't use the terminal: {e}")
     }
 
-    // If only the last save failed, the screen had no time to say so.
-    if Saver.trouble() is :unwritable { Log.line("mules: can't write the logbook") }
-    match ending {
+    if Saver.last_word(outcome.has_found_damage) is some(word) { say_last(word) }
+    match outcome.ending {
       :quit => 0
       :interrupted => 130  // as a shell reports Ctrl-C
     }

@@ -17,6 +17,13 @@ const wait_for_flush = 1.5s
 pub const trouble_changed = tasks.Notify.new()
 const tray_changed = tasks.Notify.new()
 
+// What quitting says about saving.
+pub table LastWord | line: LogLine {
+  saved            | "mules: the logbook is saved"
+  unwritten        | "mules: can't write the logbook"
+  unread           | "mules: can't read the logbook"
+}
+
 type Job = save_logbook
 
 locked port Threads = cores.Crew<Job>
@@ -36,6 +43,9 @@ pub locked port Saver = Tray {
   report,
   close,
   is_closed,
+  note_denial,
+  was_denied,
+  last_word,
 }
 
 pub type Tray {
@@ -47,6 +57,7 @@ pub type Tray {
   is_rushed: Bool = false,
   trouble: Trouble? = none,
   is_closed: Bool = false,
+  was_denied: Bool = false,
 }
 
 fn Tray.opened(self) -> Frozen<Logbook>? { @opened }
@@ -65,7 +76,7 @@ pub fn Tray.hand_in(edit self, take logbook: Frozen<Logbook>) {
 fn Tray.has_news(self) -> Bool { @news is not none }
 
 // The latest logbook that was handed in, until it has been saved.
-spec fn Tray.owed(self) -> Frozen<Logbook>? { @news else @being_saved }
+pub spec fn Tray.owed(self) -> Frozen<Logbook>? { @news else @being_saved }
 
 fn Tray.rush(edit self) {
   @is_rushed = true
@@ -109,6 +120,21 @@ fn Tray.close(edit self) {
 
 fn Tray.is_closed(self) -> Bool { @is_closed }
 
+fn Tray.note_denial(edit self) { @was_denied = true }
+
+pub fn Tray.was_denied(self) -> Bool { @was_denied }
+
+// There's no word unless a save failed, or the runtime may have printed something that needs
+// putting right. A run that has found damage has stopped handing its changes in.
+pub fn Tray.last_word(self, has_found_damage: Bool) -> LastWord? {
+  claim if @owed() is not none { result is :unwritten }
+  claim if result is :saved { @owed() is none and not has_found_damage }
+
+  if @news is not none or @being_saved is not none or @trouble is :unwritable { return :unwritten }
+  if not @was_denied { return none }
+  if has_found_damage { :unread } else { :saved }
+}
+
 pub fn Tray.new() -> Tray { Tray {} }
 
 // Calls `play` with the logbook in `folder`, or an empty one if that can't be had. Returns once all
@@ -143,14 +169,15 @@ fn play_unsaved(trouble: Trouble) {
 
 fn open_and_save(folder: Path?) {
   place = folder else return play_unsaved(:unwritable)
-  (file, logbook) = logfile.open(place) catch trouble { return play_unsaved(trouble) }
+  (opened, logbook) = logfile.open(place) catch trouble { return play_unsaved(trouble) }
   Saver.put_opened(logbook, is_saving: true)
-  save_until_closed(file)
+  var file = opened
+  save_until_closed(edit file)
+  if file.was_denied { Saver.note_denial() }
 }
 
 // A save that fails is tried again until it works, and once more at the end.
-fn save_until_closed(take opened: Logfile) {
-  var file = opened
+fn save_until_closed(edit file: Logfile) {
   loop {
     _ = tray_changed.wait_until(() => Saver.has_news() or Saver.is_closed())
     is_last = Saver.is_closed()  // Ask first, since nothing is handed in after that.

@@ -461,6 +461,22 @@ test "Ctrl-Z suspends at once with nothing owed, or in a run that isn't saving" 
   })
 }
 
+test "quitting doesn't call the logbook saved once damage has stopped the saving" with scenarios {
+  at_home(() => {
+    trail = TrailId { level: :meeting, number: 2 }
+    entries = Map.of_pairs([(trail, Game.new(generate(:squeeze, 1)).entry())])
+    write_file(logbook_path, logfile.encode(Logbook { entries }))
+    game = launch(first_trail)
+    Disk.draft_in_turn.answer_next(:failed(:denied))
+    game.press(">", ["Steps 1"])
+    is_damage_found = each(true, false)
+    if is_damage_found { game.press("n>", ["Not saving: can't read the logbook"]) }
+    game.quit()
+    word = if is_damage_found { "can't read the logbook" } else { "the logbook is saved" }
+    expect game.process.stderr() == "mules: {word}\n"
+  })
+}
+
 type Breakdown = full | failing | hung | read_only | gone
 type Page = trail | logbook | rules | too_small
 
