@@ -8,6 +8,7 @@ import unix { Process }
 import ./window { Window }
 
 const right = "\x1b[C"
+const cannot_read = "Not saving: can't read the logbook"
 const cannot_write = "Not saving: can't write the logbook"
 
 fn launch(text: Str) -> Window {
@@ -65,6 +66,35 @@ fn with_a_read_only_folder() {
   file_details.chmod("home/state/mules", 0o755)
   expect_saved_steps(1)
 }
+
+fn with_a_linked_logbook() {
+  start_afresh()
+  save_one_step()
+  io.rename("home/state/mules/logbook", "home/aside")
+  link("state/mules/logbook", to: "../../aside")
+  before = io.read("home/aside")
+  var window = launch("Steps 0")
+  _ = window.press("", cannot_read)
+  _ = window.press(right, "Steps 1")
+  quit_printing(window, "")
+  if io.read("home/aside") != before or not is_link("home/state/mules/logbook") {
+    panic("it changed the link or its file")
+  }
+
+  io.rename("home/aside", "home/state/mules/logbook")
+  io.rename("home/state/mules", "home/aside")
+  link("state/mules", to: "../aside")
+  window = launch("Steps 1")
+  _ = window.press(right, "Steps 2")
+  quit_printing(window, "")
+  expect_saved_steps(2)
+}
+
+fn link(at: Str, to: Str) {
+  file_details.make_symlink_below(io.Folder.open_to_edit("home"), at, to)
+}
+
+fn is_link(path: Path) -> Bool { file_details.metadata(path, follow: false)?.kind is :link }
 
 // The first two are there before the game's folder is. The rest befall a logbook during a run.
 type Mishap =
@@ -150,4 +180,5 @@ fn main() {
 
   with_nowhere_for_the_folder_at_first()
   with_a_read_only_folder()
+  with_a_linked_logbook()
 }
