@@ -4,6 +4,7 @@
 import exec
 import file_details
 import io
+import system
 import unix { Process }
 import ./window { Window }
 
@@ -173,7 +174,70 @@ fn quit_after(mishap: Mishap, is_mended: Bool) {
   expect_saved_steps(if is_mended { steps + 1 } else { steps })
 }
 
+table Link    | stays_inside: Bool {
+  up_and_out  | false
+  absolute    | false
+  dangling    | false
+  by_a_link   | false
+  by_a_folder | false
+  circular    | false
+  beside      | true
+  below       | true
+  back_inside | true
+}
+
+fn make_link(kind: Link) {
+  io.make_folders("home/state/mules/old")
+  real: Path = match kind {
+    :beside | :back_inside => "home/state/mules/real"
+    :below => "home/state/mules/old/real"
+    else => "home/real"
+  }
+
+  io.copy_file("home/state/mules/logbook", real)
+  io.remove("home/state/mules/logbook")
+  link("state/mules/hop", to: if kind is :by_a_folder { "../.." } else { "../../real" })
+  target = match kind {
+    :absolute | :back_inside => {
+      return file_details.make_symlink(
+        system.any_path(io.real_path(real)),
+        "home/state/mules/logbook",
+      )
+    }
+    :up_and_out => "../../real"
+    :dangling => "../../nothing"
+    :by_a_link => "hop"
+    :by_a_folder => "hop/real"
+    :circular => "logbook"
+    :beside => "real"
+    :below => "old/real"
+  }
+
+  link("state/mules/logbook", to: target)
+}
+
+// Wherever a link leads, and whenever it turns up, it stays, and quitting speaks only of saving.
+fn quit_with_link(kind: Link, is_there_at_start: Bool) {
+  Console.print("{kind}, there at the start: {is_there_at_start}")
+  start_afresh()
+  save_one_step()
+  is_refused_at_start = is_there_at_start and not kind.stays_inside
+  if is_there_at_start { make_link(kind) }
+  var window = launch(if is_refused_at_start { "Steps 0" } else { "Steps 1" })
+  if not is_there_at_start { make_link(kind) }
+  _ = window.press(right, if is_refused_at_start { cannot_read } else { "Steps 2" })
+  is_quiet = kind.stays_inside or is_there_at_start
+  quit_printing(window, if is_quiet { "" } else { "mules: can't write the logbook\n" })
+  if not is_link("home/state/mules/logbook") { panic("it replaced the link") }
+  if not kind.stays_inside { io.rename("home/real", "home/state/mules/logbook") }
+  expect_saved_steps(if kind.stays_inside { 2 } else { 1 })
+}
+
 fn main() {
+  for kind in Link.all {
+    for is_there_at_start in [true, false] { quit_with_link(kind, is_there_at_start) }
+  }
+
   for mishap in Mishap.all {
     for is_mended in [true, false] { quit_after(mishap, is_mended) }
   }
