@@ -55,4 +55,5 @@
 - Quitting lets a save that's under way end, and tries once more if anything is owed. Each has ten seconds on a disk that doesn't answer. If the last fails, quitting says "can't write the logbook", whichever notice was showing.
 - The runtime's line about a denied change can't be kept off if a folder above `mules` is missing and may not be made, or if a change is denied although the permissions had just allowed it. Only in such a run does quitting say "the logbook is saved", or "can't read the logbook" if damage has stopped the saving since. The runtime's line may come before it, or at Ctrl-Z, or not at all.
 - A run only replaces a logbook that it read or wrote itself. If another has turned up in its place, the run can't write, and if that one is damaged, it can't read. Each try looks again.
+- The logbook file may be a link to a place inside its folder, if that's named without `..` and reached by no other link. Any other link gives "can't read the logbook" at the start, and "can't write the logbook" if it turns up during a run.
 - A saved attempt that doesn't replay on its trail counts as damage, from when that trail is reached. That trail starts afresh, and the run saves nothing more.

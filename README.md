@@ -56,10 +56,12 @@ If the logbook isn't being saved, play goes on, and the last row says why:
 | Not saving: | What it means |
 |-|-|
 | open in another window | Another copy has the logbook, so this one plays as with `--no-save` |
-| can't read the logbook | It's damaged, or you may not read it. It's left untouched, and the game plays as with `--no-save` |
+| can't read the logbook | It's damaged, you may not read it, or the file is a link to another folder. It's left untouched, and the game plays as with `--no-save` |
 | can't write the logbook | The disk may be full, or the folder read-only. The game keeps trying by itself. Within two seconds of writing working again, all is saved and the notice goes |
 
 Quitting prints nothing if all was saved, and "mules: can't write the logbook" if its last try fails. Now and then a denied write also leaves a line such as "Fs.mkdir failed: denied". Go by the last line, which is "mules: the logbook is saved" if nothing was lost.
+
+The game keeps to its own folder. To keep the logbook elsewhere, move the whole `mules` folder and link that, which works.
 
 **To start afresh,** quit every copy of the game, and move that folder away or delete it:
 

@@ -7,6 +7,7 @@ import cores
 import crc
 import file_details
 import io
+import system
 import tasks
 import unix { FileInfo }
 import ./logbook { Logbook }
@@ -60,7 +61,7 @@ type Denied {}
 pub fn open(folder: Path) -> (Logfile, Logbook) fails Trouble {
   var file = Logfile { folder }
   file.lock_folder()
-  found = on_disk(() => some(io.read("{folder}/logbook"))) catch e {
+  found = on_disk(() => some(read_own(folder))) catch e {
     if e is not io.Error { reason: :missing | :not_folder, .. } { fail Trouble.unreadable }
     none
   }
@@ -69,6 +70,11 @@ pub fn open(folder: Path) -> (Logfile, Logbook) fails Trouble {
   logbook = decode(contents) else fail Trouble.unreadable
   file.replaceable.push(checksum_of(contents) else panic("it has been decoded"))
   (file, logbook)
+}
+
+fn read_own(folder: Path) -> List<u8> {
+  if is_linked_away(folder) { fail Trouble.unreadable }
+  io.read("{folder}/logbook")
 }
 
 pub fn Logfile.save(edit self, logbook: Logbook) fails Trouble {
@@ -92,6 +98,7 @@ pub fn Logfile.save(edit self, logbook: Logbook) fails Trouble {
 
 fn replace_own(folder: Path, replaceable: [u32], contents: [u8]) {
   path: Path = "{folder}/logbook"
+  if is_linked_away(folder) { fail Trouble.unwritable }
   if is_forbidden(folder, :write) or is_forbidden(path, :read) or is_forbidden(path, :write) {
     fail Trouble.unwritable
   }
@@ -107,6 +114,26 @@ fn replace_own(folder: Path, replaceable: [u32], contents: [u8]) {
   }) catch io.Error { reason: :denied, .. } {
     fail Denied {}
   }
+}
+
+// The limits deny a link out of the folder, with advice for the programmer. So a link is only used
+// if it names a place inside that's reached by no other link.
+fn is_linked_away(folder: Path) -> Bool {
+  path: Path = "{folder}/logbook"
+  if file_details.metadata(path, follow: false)?.kind is not :link { return false }
+  var target = system.decode_file_name(file_details.link_target(path))
+  for prefix in [io.real_path(folder), folder.display(), "."] {
+    target = copy target.trim_prefix("{prefix}/")
+  }
+
+  found = io.Folder.open_to_read(folder).stat(target) catch io.Error {
+    reason: :invalid | :link,
+    ..,
+  } {
+    return true
+  }
+
+  found?.kind is :link
 }
 
 fn is_forbidden(path: Path, access: unix.Access) -> Bool {
