@@ -79,6 +79,20 @@ fn strike_off_in_a_long_logbook(program: Setting) {
   if trails.size != 1999 or trails[0].number != 2 { panic("it didn't save just that change") }
 }
 
+fn suspend_with_a_long_logbook(program: Setting) {
+  write_long_logbook()
+  var window = Window.new("{program}")
+  _ = window.press("", "Steps 100")
+  _ = window.press("\x1b[C", "Steps 101")
+  waited = window.suspend("\x1b[D\x1b[C")
+  Console.print("it suspended in {waited}")
+  if waited > 2s { panic("that's too long") }
+  _ = exec.stop(window.child, :kill, 0s)
+  var next = Window.new("{program}")
+  _ = next.press("", "Steps 103")
+  _ = exec.stop(next.child, :term, 10s)
+}
+
 // The move is saved while the screen's thread is busy with the slow trail at level 6.
 fn kill_while_scouting(program: Setting) {
   var window = Window.new("{program} --level 5 --trail 131")
@@ -97,5 +111,6 @@ fn main() {
   quit_while_scouting(program)
   play_with_a_long_logbook(program)
   strike_off_in_a_long_logbook(program)
+  suspend_with_a_long_logbook(program)
   kill_while_scouting(program)
 }

@@ -3,6 +3,8 @@ import exec
 import tasks
 import extra/tui
 
+const leave_screen = "\x1b[?1049l"
+
 // One copy of the program, with all that it has written and what its terminal shows.
 pub type Window { pub readonly child: exec.Child, output: List<u8> = [], screen: tui.Pane }
 
@@ -50,6 +52,18 @@ pub fn Window.press(edit self, keys: Str, text: Str) -> Duration {
   Clock.monotonic() - pressed
 }
 
+// Presses Ctrl-Z straight after the keys, and returns how long it took to give the screen back.
+// The system doesn't stop a program that has no shell above it, so it then carries on.
+pub fn Window.suspend(edit self, keys_before: Str) -> Duration {
+  pressed = Clock.monotonic()
+  @send("{keys_before}\x1a")
+  while not @output.contains(leave_screen) {
+    if not @read_on() { panic("it didn't give the screen back") }
+  }
+
+  Clock.monotonic() - pressed
+}
+
 // Returns what it printed once it had given the screen back.
 pub fn Window.quit(edit self) -> Text {
   @send("q")
@@ -57,7 +71,6 @@ pub fn Window.quit(edit self) -> Text {
   // Read to the end, since it can't end while the terminal's buffer is full.
   while @read_on() {}
   if not exec.wait_for_end(@child) is :exited(0) { panic("it didn't end cleanly") }
-  printed =
-    @output.utf8_lossy().split_text("\x1b[?1049l").last() else panic("there's always a part")
+  printed = @output.utf8_lossy().split_text(leave_screen).last() else panic("there's always a part")
   printed.replace("\r\n", "\n")
 }
