@@ -1,7 +1,7 @@
 # Notes
 
 ## Open questions
-- Should striking off a trail forget its hints? The ticket has it start "like one that I never played", but rule 14 says that a best is never unaided after a hint there. Otherwise I could follow hints up to the last move, strike the trail off, and earn its stars unaided. The ticket doesn't name that rule, so the rule stands: a struck-off trail keeps its count of hints, and nothing else.
+None.
 
 ## Rules that must always hold
 1. Mules never pass each other on the trail, and no two stand in one place.

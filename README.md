@@ -47,6 +47,8 @@ If a delivery or a handler's going home leaves no way through, the game says so 
 
 A trail enters the logbook with your first move on it. It keeps your attempt, with all that u could take back, your count of hints, your *best*, which is the lowest score of any clear, and your *best unaided*, which only counts clears from before your first hint on that trail. The heading counts the trails with a best, and the stars of each best unaided.
 
+"Unaided" goes by level and number, and by the hints that this logbook has counted. So hints on another number don't count, even if it gives the same puzzle, and nor do those taken in a run that wasn't saving.
+
 To be rid of a trail that you've given up on, select it and press x, then y. Its row goes, and so does its attempt, beyond the reach of u. It starts afresh however you next reach it, and has a row again from your first move there. Only its count of hints is kept, so that a later clear isn't called unaided. A trail with a best can't be struck off.
 
 The logbook is saved as you play, in the folder `mules` under `$XDG_STATE_HOME`, or else under `~/.local/state`. Quitting or closing the terminal loses nothing, and a kill or a crash loses the last second at most. Ctrl-Z saves before it suspends the game. If that fails or the disk doesn't answer, the game suspends all the same, within two seconds, and goes on trying after `fg`. A game that's stopped from outside, as by `kill -STOP`, can't save until it's continued.
@@ -63,7 +65,7 @@ Quitting prints nothing if all was saved, and "mules: can't write the logbook" i
 
 The game keeps to its own folder. To keep the logbook elsewhere, move the whole `mules` folder and link that, which works.
 
-**To start afresh,** quit every copy of the game, and move that folder away or delete it:
+There's no backup of the logbook. **To start afresh,** quit every copy of the game, and move that folder away or delete it:
 
     mv "${XDG_STATE_HOME:-$HOME/.local/state}/mules" ~/old-mules-logbook
 
