@@ -8,6 +8,6 @@ limits src/main.stet
 
 // This script puts trouble in the game's way, in a folder of its own.
 limits test/quitting.stet
-  may edit home
+  may edit home, $SKIP_FILE
   may run $PROGRAM *, setpriv *
   only src/logfile, test/quitting may use files

@@ -54,7 +54,7 @@ pub type Logfile {
   pub readonly was_denied: Bool = false,
 }
 
-// The failure of such a change.
+// The failure of a change that the runtime may have printed a line about.
 type Denied {}
 
 // Returns an empty logbook if there's none yet, even if there's nowhere to write one.
@@ -126,13 +126,8 @@ fn is_linked_away(folder: Path) -> Bool {
     target = copy target.trim_prefix("{prefix}/")
   }
 
-  found = io.Folder.open_to_read(folder).stat(target) catch io.Error {
-    reason: :invalid | :link,
-    ..,
-  } {
-    return true
-  }
-
+  place = io.Folder.open_to_read(folder)
+  found = place.stat(target) catch io.Error { reason: :invalid | :link, .. } { return true }
   found?.kind is :link
 }
 

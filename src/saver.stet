@@ -50,6 +50,7 @@ pub locked port Saver = Tray {
 
 pub type Tray {
   opened: Frozen<Logbook>? = none,
+  // A run that couldn't open the logbook saves nothing, and so owes nothing.
   is_saving: Bool = false,
   news: Frozen<Logbook>? = none,
   being_saved: Frozen<Logbook>? = none,
@@ -57,6 +58,7 @@ pub type Tray {
   is_rushed: Bool = false,
   trouble: Trouble? = none,
   is_closed: Bool = false,
+  // The runtime may have printed a line about a change that was denied.
   was_denied: Bool = false,
 }
 
@@ -69,6 +71,8 @@ fn Tray.put_opened(edit self, take logbook: Logbook, is_saving: Bool) {
 
 // Has this logbook saved soon, in place of any earlier one that's still waiting.
 pub fn Tray.hand_in(edit self, take logbook: Frozen<Logbook>) {
+  claim if @is_saving { @owed() == old logbook }
+
   if @is_saving { @news = logbook }
   tray_changed.wake_all()
 }

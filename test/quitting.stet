@@ -4,6 +4,7 @@
 import exec
 import file_details
 import io
+import settings
 import system
 import unix { Process }
 import ./window { Window }
@@ -233,7 +234,21 @@ fn quit_with_link(kind: Link, is_there_at_start: Bool) {
   expect_saved_steps(if kind.stays_inside { 2 } else { 1 })
 }
 
+fn can_obey_permissions() -> Bool {
+  if Process.user() != 0 { return true }
+  tried = exec.run("setpriv --bounding-set=-dac_override,-dac_read_search true") catch _ {
+    return false
+  }
+
+  tried.output_if_ok() is not none
+}
+
 fn main() {
+  if not can_obey_permissions() {
+    skip_file = settings.path("SKIP_FILE") else panic("SKIP_FILE isn't set")
+    return io.append_lines(skip_file, "root needs setpriv to be denied anything\n")
+  }
+
   for kind in Link.all {
     for is_there_at_start in [true, false] { quit_with_link(kind, is_there_at_start) }
   }
