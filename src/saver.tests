@@ -509,14 +509,11 @@ fn Sitting.move(edit self) {
   wait(40ms)
 }
 
-// The folder is put aside, and a file takes its name, or else it's put back.
-fn set_folder_gone(is_gone: Bool) {
-  main_host().run_function(() => if is_gone {
-    io.rename("/home/ann/.local/state/mules", "/home/ann/aside")
-    io.save("/home/ann/.local/state/mules", "")
-  } else {
-    io.remove("/home/ann/.local/state/mules")
-    io.rename("/home/ann/aside", "/home/ann/.local/state/mules")
+// Swaps the folder with a file, or back. That's one step, or the game could make another between.
+fn swap_folder_and_file() {
+  main_host().run_function(() => {
+    if not io.exists("/home/ann/aside") { io.save("/home/ann/aside", "") }
+    expect io.swap("/home/ann/aside", "/home/ann/.local/state/mules")
   })
 }
 
@@ -528,7 +525,7 @@ fn Sitting.break_disk(edit self, how: Breakdown) {
     :failing => set_disk_fault(:error, optional: true)
     :hung => set_disk_fault(:stalled("/home/ann"), optional: true)
     :read_only => set_folder_writable(false)
-    :gone => set_folder_gone(true)
+    :gone => swap_folder_and_file()
   }
 }
 
@@ -536,7 +533,7 @@ fn Sitting.mend_disk(edit self) {
   match @breakdown.take() else return {
     :full | :failing | :hung => set_disk_fault(:ok)
     :read_only => set_folder_writable(true)
-    :gone => set_folder_gone(false)
+    :gone => swap_folder_and_file()
   }
 }
 
@@ -604,10 +601,18 @@ fn Sitting.take_turn(edit self, turn: Turn) {
   }
 }
 
-test "nothing stays unsaved for two seconds while writing works" (turns: Turns) with scenarios {
+fn sit(turns: [Turn]) {
   at_home(() => {
     var sitting = Sitting { game: launch(first_trail) }
     for turn in turns { sitting.take_turn(turn) }
     sitting.rest()
   })
+}
+
+test "a save survives its folder going just as a hung disk answers" with scenarios {
+  sit([:break_disk(:hung), :move, :suspend(:rules), :break_disk(:gone)])
+}
+
+test "nothing stays unsaved for two seconds while writing works" (turns: Turns) with scenarios {
+  sit(turns)
 }
