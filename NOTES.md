@@ -49,6 +49,7 @@ None.
 - While the window is too small, the question waits unseen: no key answers it, and q quits.
 - A notice about saving has the last row of every screen. In a window of 22 rows, the picture gives up its river to make room.
 - A copy that starts with "open in another window" or "can't read the logbook" saves nothing for the whole run, and keeps its notice, even if the other copy quits.
+- If the disk doesn't answer a copy's request for the lock within ten seconds, that copy starts without it, and only shows "open in another window" once it has something to save.
 - A save that fails is tried again every half second. With nothing owed, nothing is written.
 - Ctrl-Z waits a second and a half at most for its save, and no longer than it takes to fail.
 - If the logbook's folder can't be made, the notice is "can't write the logbook".

@@ -2,6 +2,7 @@
 import bytes
 import file_details
 import io
+import sim
 import extra/tui
 import server/scenarios {
   DiskFault, HostProcess, becomes_true, main_host, read_file, read_file_bytes, set_disk_fault,
@@ -177,6 +178,8 @@ test "a second copy doesn't save, and nor does --no-save" with scenarios {
 test "of two copies that start together, just one saves" with scenarios {
   at_home(() => {
     copies = simulate(only: [], () => {
+      // Longer delays can add up to a disk that doesn't answer, which the next test covers.
+      sim.set_max_delay(300ms)
       started = [1, 2].map(_ => Window.new(first_trail))
       wait(20s)
       started
@@ -187,6 +190,23 @@ test "of two copies that start together, just one saves" with scenarios {
       game.quit(if game.shows(["Not saving"]) { ">" } else { ">>" })
     }
 
+    _ = launch("", ["Steps 2"])
+  })
+}
+
+test "a second copy whose lock gets no answer in time is kept out at its first move"
+    with scenarios {
+  at_home(() => {
+    first = launch(first_trail)
+    first.press(">>", ["Steps 2"])
+    set_disk_fault(:stalled("/home/ann"))
+    second = Window.new(first_trail)
+    wait(11s)
+    set_disk_fault(:ok)
+    second.press("", ["Steps 2"])
+    second.press(">", ["Steps 3", "Not saving: open in another window"])
+    second.quit()
+    first.quit()
     _ = launch("", ["Steps 2"])
   })
 }
