@@ -106,6 +106,8 @@ That fair moves are made, and that nobody waits, is proved only for trails whose
 
 The last two are proved of the code that strikes off, but it's only tested that y runs that code and does nothing else to the trail. So it's only tested that the key itself can't lose a best or change a total.
 
+**Proved of what's owed** (src/saver.stet): in a run that's saving, a logbook that's handed over to be saved is owed. Beginning a save, or ending one that failed, leaves the same logbook owed. If one is owed, the word chosen for quitting is "can't write the logbook". That tries are made in time, that they report their result truly, and that the word is printed last, is only tested.
+
 **Proved of the screen** (src/view.stet): one pass of its code runs at most one search, which is told to give up after at most 400,000 positions. A key causes several passes, and it isn't proved that only one of them searches.
 
 **Where the proofs stop:** they don't say that a search for a trail or a hint ends, or how soon a key is answered. Nor do they cover what's drawn, or what a key does, apart from the answer to x's question.
@@ -116,6 +118,8 @@ The last two are proved of the code that strikes off, but it's only tested that 
 - That par can't be beaten, that a hint's move is a best one, and that a dead end really is one. Of the solver, it's only proved that its list of moves to try leaves out no fair one. test/par.stet compares par with a plain search on 55 real trails, from all seven levels. src/solver.tests checks the solver's shortcuts in every position of four small canyons, and its answers in a sample of those.
 - That a dead end is announced at once, and for as long as it lasts. src/game.tests compares that with a plain search after every move in three small canyons.
 - Saving, the lock and the notices. src/saver.tests runs the whole program on a simulated machine, with two copies at once, each way of quitting, kills, power cuts, and a disk that's full, failing or hung. src/logfile.tests damages each byte of a file. test/run.stet runs the built program with 2,000 trails.
+- That nothing stays unsaved for two seconds while writing works, and that Ctrl-Z saves first. src/saver.tests draws sittings in which the disk breaks and recovers.
+- What quitting prints. test/quitting.stet runs the built program against real permissions and links, since a simulated machine leaves out the runtime's own lines.
 - That the logbook is brought up to date after every key, and so that bests and attempts last from run to run. src/view.tests compares them with a player's own tally over random runs.
 - The logbook's page, with its totals and its order.
 - That x's question names the selected trail and gets the next key, and that striking off is saved.
