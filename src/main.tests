@@ -40,3 +40,8 @@ test "a level that doesn't exist is refused" {
   Env.arguments = ["--level", each("0", "8", "x")]
   expect main() == 2
 }
+
+test "a trail number past the last is refused" {
+  Env.arguments = ["--trail", "4294967296"]
+  expect main() == 2
+}

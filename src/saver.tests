@@ -295,6 +295,15 @@ test "XDG_STATE_HOME comes before the home folder, unless it's empty" with scena
   })
 }
 
+test "with no home folder, it says from the start that it can't write" with scenarios {
+  scenarios.run(main.main, autostart: false, () => {
+    game = launch(first_trail, [cannot_write])
+    game.press(">l", ["under way", cannot_write])
+    game.quit()
+    expect game.process.stderr() == "mules: can't write the logbook\n"
+  })
+}
+
 test "a struck-off trail is still gone the next day, until its first move" with scenarios {
   at_home(() => {
     first = launch(first_trail)
@@ -363,6 +372,18 @@ test "Ctrl-C quits at the question, and other control keys only take it away" wi
     game.send("\x03")
     expect game.process.wait_for_exit(1s) == 130
     _ = launch("", ["Steps 2"])
+  })
+}
+
+test "q quits at a question that a small window hides, and strikes nothing off" with scenarios {
+  at_home(() => {
+    game = launch(first_trail)
+    game.press(">lx", ["Strike off level 1, trail 1?"])
+    game.process.resize(79, 24)
+    game.press("", ["Enlarge it"])
+    game.quit()
+    expect game.process.stderr() == "" and game.has_left_screen()
+    _ = launch("", ["Steps 1"])
   })
 }
 

@@ -89,6 +89,15 @@ test "keys move, untie, undo and restart" {
   expect player.press("r").contains("Score 0")
 }
 
+test "Backspace undoes a move, or a restart" {
+  backspace = "\x7f"
+  var player = Player.new(:meeting)
+  expect player.press(">>1<").contains("Steps 2 · Knots 1 · Score 7")
+  undone = player.press(backspace)
+  expect undone.contains("Steps 2 · Knots 0 · Score 2")
+  expect player.press("r").contains("Score 0") and player.press(backspace) == undone
+}
+
 test "u after a restart brings back the attempt, and then undoes its moves" {
   var player = Player.new(:meeting)
   attempt = player.press(">>1<")
@@ -137,6 +146,25 @@ test "other trails and levels can be chosen" {
   expect player.press("-n").contains("Level 1: First Meeting · Trail 2")
   screen = player.press("++-")
   expect screen.contains("Level 2") and screen.contains("Par")
+}
+
+test "= goes up a level as + does, and neither does anything at the last" {
+  set_time_limit(120s)
+  var player = Player.new(:sorting, number: 4)
+  screen = player.press("=")
+  expect screen.contains("Level 7: Knot Gulch · Trail 4\n") and screen.contains("Par 49")
+  moved = player.press(">")
+  expect moved.contains("Steps 1") and player.press("=") == moved and player.press("+") == moved
+  expect player.press("p").contains("Level 6: Sorting Office · Trail 4\n")
+}
+
+test "after the last trail number comes the first" {
+  var player = Player.new(:meeting, number: 4294967295)
+  last = player.screen()
+  expect player.press("n").contains("Level 1: First Meeting · Trail 0\n")
+  expect player.press("p") == last
+  while not player.screen().contains("Trail clear") { _ = player.press("h") }
+  expect player.press("\r").contains("Level 2: Tight Squeeze · Trail 0\n")
 }
 
 test "a trail shows at once as it was left, and u still works" {
@@ -280,6 +308,13 @@ test "the line of keys fits the smallest window, and lists p, - and l" {
   expect screen.trim().replace("  ", " ").ends_with("n new p back + - level l log ? rules q quit")
 }
 
+test "the line of keys closes up its gaps only if it has to" {
+  roomy = "tab switch  h hint  u undo  r restart  n new  p back  + - level  l log  ? rules  q quit"
+  (columns, line) = each((87, roomy), (86, roomy.replace("  ", " ")))
+  var player = Player.new(:meeting, (columns, 24))
+  expect player.screen().trim().ends_with("\n{line}")
+}
+
 // What a player could note down about a trail as they leave it.
 type Note { screen: Text, game: Game }
 
@@ -419,6 +454,14 @@ test "the rules fit the smallest window, and keys don't move anyone behind them"
   expect wording.rules().lines().all(line => screen.contains(line))
   expect player.press(">\x1b").contains("Steps 0")
   expect not player.screen().contains("Rules of the trail")
+}
+
+test "a key that closes the rules does nothing else" {
+  var player = Player.new(:meeting)
+  before = player.press(each(par_keys, ""))
+  expect before.contains("Trail clear") or before.contains("Mae:")
+  expect player.press("?").contains("Rules of the trail")
+  expect player.press(each("\r", " ", "q", "?")) == before and not player.session.has_quit()
 }
 
 test "a window that's too small says so, and the game waits" {
