@@ -4,21 +4,16 @@ import ./game { Game }
 import ./generator { Scout }
 import ./level { Level }
 import ./logbook { Logbook, TrailId }
+import ./page { Page }
 import ./puzzle { Puzzle }
 import ./solver
-
-// What the logbook says in place of its line of keys, until the next key.
-pub type Prompt = strike_off(TrailId) | cleared_trail_stays
 
 // `game` is none while the trail is being scouted, which can take several seconds.
 pub type App {
   pub readonly level: Level,
   pub readonly number: u32,
   pub game: Game? = none,
-  pub is_showing_rules: Bool = false,
-  // The row that's selected, while the logbook is open.
-  pub logbook_row: Size? = none,
-  pub readonly prompt: Prompt? = none,
+  pub page: Page = :trail,
   pub readonly logbook: Frozen<Logbook>,
   // An entry didn't fit its trail, so the logbook mustn't be saved.
   pub readonly has_found_damage: Bool = false,
@@ -178,20 +173,23 @@ pub fn App.go_back(edit self) {
   if @way_back.pop() is some(trail) { @go_to(trail) }
 }
 
-pub fn App.open_logbook(edit self) { @logbook_row = @logbook.trails().find(@here()) else 0 }
+pub fn App.open_logbook(edit self) {
+  @page = :logbook(row: @logbook.trails().find(@here()) else 0, prompt: none)
+}
 
 pub fn App.choose_from_logbook(edit self, trail: TrailId) {
   claim @keeps_every_game(old self)
 
   // If this very trail is being scouted, it will now do even if it's a repeat.
-  (@logbook_row, @wants_new) = (none, false)
+  @wants_new = false
   if trail != @here() { @leave_for(trail) }
 }
 
 pub fn App.ask_to_strike_off(edit self, trail: TrailId) {
   claim @keeps_every_game(old self)
 
-  @prompt = if @logbook.entries[trail].has_best() {
+  :logbook(_, prompt) = edit @page else panic("only the logbook's page asks")
+  prompt = if @logbook.entries[trail].has_best() {
     :cleared_trail_stays
   } else {
     :strike_off(trail)
@@ -208,7 +206,8 @@ pub spec fn App.differs_only_on(self, trail: TrailId, earlier: App) -> Bool {
 
 // Takes the prompt away. A yes to a question strikes off the trail that it named.
 pub fn App.answer(edit self, is_yes: Bool) {
-  if @prompt.take() is :strike_off(trail) and is_yes { @strike_off(trail) }
+  :logbook(_, prompt) = edit @page else return
+  if prompt.take() is :strike_off(trail) and is_yes { @strike_off(trail) }
 }
 
 fn App.strike_off(edit self, trail: TrailId) {

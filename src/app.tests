@@ -81,6 +81,7 @@ test "a tour agrees with a diary, even when keys come during scouting" (seed: In
       }
       :strike_off => if rng.choice(diary.moves.keys()) is some(trail) {
         is_yes = rng.chance(0.7)
+        app.open_logbook()
         app.ask_to_strike_off(trail)
         app.answer(is_yes)
         if is_yes and not diary.cleared.has(trail) { diary.strike_off(trail) }
@@ -115,6 +116,7 @@ test "a trail that's struck off at any turn of its scouting starts afresh, even 
 
   while app.game is none and app.here() == repeat {
     var struck = copy app
+    struck.open_logbook()
     struck.ask_to_strike_off(repeat)
     struck.answer(true)
     expect struck.logbook.last_shown == app.logbook.last_shown

@@ -3,7 +3,7 @@ import extra/term_ui as ui
 import extra/tui { Event, Style }
 import ./app { App }
 import ./entry { Entry }
-import ./logbook { TrailId }
+import ./logbook { Logbook, TrailId }
 import ./wording
 
 table Heading | title: Str     | width: Size {
@@ -21,42 +21,45 @@ pub fn show(edit app: App, row: Size) {
   ui.intercept_keys(event => answer_prompt(edit app, event))
   ui.label(wording.totals(app.logbook.value), style: Style { bold: true })
   trails = app.logbook.trails()
+  selected = show_table(app.logbook.value, trails, row)
+  app.page.select_row(selected)
+  trail = trails.get(selected)
+  if trail is some(named) and ui.is_pressed(:char('x')) { app.ask_to_strike_off(named) }
+  is_chosen = ui.is_pressed(:enter)
+  if is_chosen and trail is some(chosen) { app.choose_from_logbook(chosen) }
+  if is_chosen or ui.is_pressed(:escape) or ui.is_pressed(:char('l')) { app.page = :trail }
+}
+
+// Returns the row that's selected now.
+fn show_table(logbook: Logbook, trails: [TrailId], row: Size) -> Size {
   if trails.is_empty() {
     ui.label("No trails yet.")
     ui.spacer()
-  } else {
-    columns = Heading.all.map(heading => ui.TableColumn {
-      title: heading.title,
-      width: :fixed(heading.width),
-    })
-
-    selected = ui.table_list("logbook", columns, trails.size, row, (at, column) => {
-      ui.label(cell(trails[at], app.logbook.entries[trails[at]], Heading.all[column]))
-    })
-
-    // The mouse mustn't move the selection off the row that a question names.
-    if app.prompt is not :strike_off(_) { app.logbook_row = selected }
-    if ui.is_pressed(:char('x')) { app.ask_to_strike_off(trails[selected]) }
-    if ui.is_pressed(:enter) { app.choose_from_logbook(trails[selected]) }
+    return row
   }
 
-  if ui.is_pressed(:escape) or ui.is_pressed(:char('l')) or ui.is_pressed(:enter) {
-    app.logbook_row = none
-  }
+  columns = Heading.all.map(heading => ui.TableColumn {
+    title: heading.title,
+    width: :fixed(heading.width),
+  })
+
+  ui.table_list("logbook", columns, trails.size, row, (at, column) => {
+    ui.label(cell(trails[at], logbook.entries[trails[at]], Heading.all[column]))
+  })
 }
 
 // Any key takes a prompt away. Returns whether the key was used up as the answer to a question.
 fn answer_prompt(edit app: App, event: Event) -> Bool {
   // Only y changes any trail, and then only the one that the question named.
-  claim if old app.prompt is :strike_off(named) and event is :key(:char('y'), :plain) {
+  claim if (old app.page).prompt() is :strike_off(named) and event is :key(:char('y'), :plain) {
     app.differs_only_on(named, old app)
   } else {
     app.keeps_every_game(old app)
   }
 
-  claim app.prompt is none
+  claim app.page.prompt() is none
 
-  is_question = app.prompt is :strike_off(_)
+  is_question = app.page.prompt() is :strike_off(_)
   app.answer(is_yes: event is :key(:char('y'), :plain))
   is_question and event is not :key(:char('c'), :ctrl)
 }

@@ -63,7 +63,7 @@ fn show_app(edit app: App, columns: Int, rows: Int) {
     ui.label("Level {app.level.number()}: {app.level.title} · Trail {app.number}")
   })
 
-  if app.logbook_row is some(row) {
+  if app.page is :logbook(row, _) {
     logbook_view.show(edit app, row)
     keep_scouting(edit app)
   } else {
@@ -71,13 +71,13 @@ fn show_app(edit app: App, columns: Int, rows: Int) {
   }
 
   if ui.is_pressed(:char('q')) { ui.quit() }
-  if app.prompt is some(prompt) {
+  if app.page.prompt() is some(prompt) {
     ui.label(wording.prompt(prompt), style: bold)
   } else {
     show_key_line(app, columns)
   }
 
-  if app.is_showing_rules { show_rules(edit app) }
+  if app.page is :rules { show_rules(edit app) }
 }
 
 fn keep_scouting(edit app: App) {
@@ -103,7 +103,7 @@ fn show_trail(edit app: App, rows: Int) {
 
   trail_keys(edit app)
   if ui.is_pressed(:char('l')) { app.open_logbook() }
-  if ui.is_pressed(:char('?')) { app.is_showing_rules = true }
+  if ui.is_pressed(:char('?')) { app.page = :rules }
 }
 
 // `ui.key_help` would be too wide for the smallest window. This closes up its gaps to fit.
@@ -123,8 +123,8 @@ fn show_key_line(app: App, columns: Int) {
 
 fn keys_to_list(app: App) -> List<(Str, Str)> {
   var keys = List<(Str, Str)>()
-  if app.is_showing_rules { return keys }
-  if app.logbook_row is not none {
+  if app.page is :rules { return keys }
+  if app.page is :logbook(_, _) {
     if not app.logbook.entries.is_empty() {
       keys.extend([("↑ ↓ pgup pgdn", "select"), ("enter", "go there"), ("x", "strike off")])
     }
@@ -146,7 +146,7 @@ fn show_rules(edit app: App) {
   ui.dialog("rules", "Rules of the trail (Esc closes)", width: :fixed(min_columns), () => {
     ui.text(wording.rules())
     for key in [Key.escape, :enter, :char(' '), :char('?'), :char('q')] {
-      if ui.is_pressed(key) { app.is_showing_rules = false }
+      if ui.is_pressed(key) { app.page = :trail }
     }
   })
 }

@@ -663,7 +663,7 @@ test "a long logbook is in order, scrolls, and stops at its ends" {
   _ = player.press("l^\x1b[5~")
   expect player.selected_row().starts_with("1 1 ") and player.rows()[9].starts_with("1 10 ")
   _ = player.press("\x1b[6~\x1b[6~")
-  row = player.app.logbook_row else panic("the logbook is open")
+  :logbook(row, _) = player.app.page else panic("the logbook is open")
   expect 30 <= row <= 36
   expect player.selected_row().starts_with("1 {row + 1} ")
   _ = player.press("\x1b[6~".repeat(130) + "v")

@@ -1,8 +1,8 @@
 // What the game says to the player.
-import ./app { Prompt }
 import ./canyon { Action, Canyon }
 import ./game { Game }
 import ./logbook { Logbook }
+import ./page { Prompt }
 import ./party { Party, letter_of, party_of, stop_letter }
 import ./score { Score, max_stars, points_per_knot }
 import ./walker { Id }
