@@ -51,7 +51,9 @@ test "a tour agrees with a diary, even when keys come during scouting" (seed: In
   set_time_limit(120s)
 
   // At level 1, trails 1427 to 1429 are the same.
-  var rng = random.new(seed), app = App.new(:meeting, 1426), diary = Diary { at: app.here() }
+  var rng = random.new(seed)
+  var app = App.new(TrailId { level: :meeting, number: 1426 })
+  var diary = Diary { at: app.here }
   for _ in 0..50 {
     step = Step.all[rng.below(Step.all.size)]
     match step {
@@ -60,7 +62,7 @@ test "a tour agrees with a diary, even when keys come during scouting" (seed: In
         diary.leave_for(TrailId { ..diary.at, number: diary.at.number + 1 }, wants_new: true)
       }
       :other_level => {
-        (change, level) = if app.level is :meeting {
+        (change, level) = if app.here.level is :meeting {
           (1, Level.squeeze)
         } else {
           (-1, Level.meeting)
@@ -73,7 +75,7 @@ test "a tour agrees with a diary, even when keys come during scouting" (seed: In
         app.go_back()
         diary.go_back()
       }
-      :hint => if edit app.game is some(game) and not game.canyon.is_clear() {
+      :hint => if edit app.game() is some(game) and not game.canyon.is_clear() {
         game.hint()
         diary.hints.increment(diary.at)
         diary.moves.increment(diary.at)
@@ -86,20 +88,20 @@ test "a tour agrees with a diary, even when keys come during scouting" (seed: In
         app.answer(is_yes)
         if is_yes and not diary.cleared.has(trail) { diary.strike_off(trail) }
       }
-      :wait => while app.game is none { app.scout_on() }
+      :wait => while app.game() is none { app.scout_on() }
     }
 
     app.update_logbook()
     diary.look(waits: step is :wait)
-    expect app.here() == diary.at
-    expect app.game?.hints == diary.hints.get(diary.at)
-    if app.game is some(game) { expect game.moves.size == (diary.moves.get(diary.at) else 0) }
+    expect app.here == diary.at
+    expect app.game()?.hints == diary.hints.get(diary.at)
+    if app.game() is some(game) { expect game.moves.size == (diary.moves.get(diary.at) else 0) }
     expect Set.of(app.logbook.trails()) == Set.of(diary.moves.keys())
   }
 }
 
 fn App.wait(edit self) {
-  while @game is none { @scout_on() }
+  while @game() is none { @scout_on() }
   @update_logbook()
 }
 
@@ -108,20 +110,20 @@ test "a trail that's struck off at any turn of its scouting starts afresh, even 
   var played = Game.new(generate(:meeting, 28)), logbook = Logbook {}
   played.hint()
   logbook.enter(repeat, played.entry())
-  var app = App.new(:meeting, each(u32(27), u32(28)), logbook)
-  if app.here() != repeat {
+  var app = App.new(TrailId { ..repeat, number: each(u32(27), u32(28)) }, logbook)
+  if app.here != repeat {
     app.wait()
     app.next_trail()
   }
 
-  while app.game is none and app.here() == repeat {
+  while app.game() is none and app.here == repeat {
     var struck = copy app
     struck.open_logbook()
     struck.ask_to_strike_off(repeat)
     struck.answer(true)
     expect struck.logbook.last_shown == app.logbook.last_shown
     struck.wait()
-    expect struck.here() == repeat and struck.game == Game.new(played.puzzle, hints: 1)
+    expect struck.here == repeat and struck.game() == Game.new(played.puzzle, hints: 1)
     expect struck.logbook.entries.is_empty() and not struck.has_found_damage
     app.scout_on()
   }

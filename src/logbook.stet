@@ -5,6 +5,9 @@ import ./level { Level }
 
 pub data TrailId { level: Level, number: u32 }
 
+// After a level's last trail number comes its first.
+pub fn TrailId.next(self) -> TrailId { TrailId { ..self, number: @number +% 1 } }
+
 pub data Logbook {
   entries: Map<TrailId, Entry> = Map(),
   last_shown: TrailId? = none,

@@ -11,7 +11,7 @@ import terminal
 import extra/term_ui as ui
 import ./app { App }
 import ./level { Level }
-import ./logbook { Logbook }
+import ./logbook { Logbook, TrailId }
 import ./saver { LastWord, Saver, Tray }
 import ./view
 
@@ -34,13 +34,12 @@ const random_trails = 10_000
 // How long the program has to finish after a signal such as SIGTERM.
 const time_to_stop = 5s
 
-fn first_app(options: Options, logbook: Logbook) -> App {
-  if options.level is none and options.trail is none and logbook.last_shown is some(trail) {
-    return App.new(trail.level, trail.number, logbook)
+fn first_trail(options: Options, last_shown: TrailId?) -> TrailId {
+  if options.level is none and options.trail is none and last_shown is some(trail) { return trail }
+  TrailId {
+    level: Level.all[(options.level else 1) - 1],
+    number: options.trail else u32(Random.below(random_trails)),
   }
-
-  level = Level.all[(options.level else 1) - 1]
-  App.new(level, options.trail else u32(Random.below(random_trails)), logbook)
 }
 
 // The saver's thread stops with the rest of the program, so Ctrl-Z has it save first.
@@ -58,7 +57,7 @@ SavingScreen is ScreenIo {
 type Outcome { ending: ui.Ending, has_found_damage: Bool }
 
 fn play(screen: terminal.Screen, options: Options, logbook: Logbook) -> Outcome {
-  var app = first_app(options, logbook)
+  var app = App.new(first_trail(options, logbook.last_shown), logbook)
   with ScreenIo = screen.io(), ScreenIo = SavingScreen {} {
     ending = ui.run(
       edit app,

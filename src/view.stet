@@ -60,7 +60,7 @@ fn show_app(edit app: App, columns: Int, rows: Int) {
   ui.row(() => {
     ui.label("Mules on the Narrow Trail", style: bold)
     ui.spacer()
-    ui.label("Level {app.level.number()}: {app.level.title} · Trail {app.number}")
+    ui.label("Level {app.here.level.number()}: {app.here.level.title} · Trail {app.here.number}")
   })
 
   if app.page is :logbook(row, _) {
@@ -81,11 +81,11 @@ fn show_app(edit app: App, columns: Int, rows: Int) {
 }
 
 fn keep_scouting(edit app: App) {
-  if app.game is none and ui.every("scout", scouting_period) { app.scout_on() }
+  if app.game() is none and ui.every("scout", scouting_period) { app.scout_on() }
 }
 
 fn show_trail(edit app: App, rows: Int) {
-  if edit app.game is some(game) {
+  if edit app.game() is some(game) {
     ui.intercept_keys(_ => {
       game.recall_dead_end()
       false
@@ -132,7 +132,7 @@ fn keys_to_list(app: App) -> List<(Str, Str)> {
     return keys + [("esc l", "close"), ("q", "quit")]
   }
 
-  if app.game is some(game) {
+  if app.game() is some(game) {
     if not game.canyon.is_clear() { keys.extend([("tab", "switch"), ("h", "hint")]) }
     keys.extend([("u", "undo"), ("r", "restart")])
     if game.canyon.is_clear() { keys.push(("enter", "onward")) }
@@ -213,7 +213,7 @@ fn pressed_command() -> Command? {
 }
 
 fn trail_keys(edit app: App) {
-  if app.game is some(game) and game.canyon.is_clear() and ui.is_pressed(:enter) { app.move_on() }
+  if app.game() is some(game) and game.canyon.is_clear() and ui.is_pressed(:enter) { app.move_on() }
 
   if ui.is_pressed(:char('n')) { app.next_trail() }
   if ui.is_pressed(:char('p')) { app.go_back() }

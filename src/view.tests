@@ -7,13 +7,23 @@ import ./logbook { Logbook, TrailId }
 
 type Player { app: App, session: ui.Session, trouble: Trouble? = none }
 
+// Its first trail is yet to be scouted.
+fn Player.scouting(
+  level: Level,
+  size: (Int, Int) = (80, 24),
+  number: u32 = 1,
+  logbook: Logbook = Logbook {},
+) -> Player {
+  Player { app: App.new(TrailId { level, number }, logbook), session: ui.Session.new(size) }
+}
+
 fn Player.new(
   level: Level,
   size: (Int, Int) = (80, 24),
   number: u32 = 1,
   logbook: Logbook = Logbook {},
 ) -> Player {
-  var player = Player { app: App.new(level, number, logbook), session: ui.Session.new(size) }
+  var player = Player.scouting(level, size, number, logbook)
   _ = player.press("")
   player
 }
@@ -51,7 +61,7 @@ fn Player.tick(edit self) {
   _ = @screen()
 }
 
-fn Player.game(self) -> Game { @app.game else panic("the trail has been scouted") }
+fn Player.game(self) -> Game { @app.game() else panic("the trail has been scouted") }
 
 fn Player.make(edit self, move: Move) {
   while @game().selected != move.handler { _ = @press("\t") }
@@ -63,7 +73,7 @@ fn Player.make(edit self, move: Move) {
 }
 
 test "it says that it's scouting, and then shows the trail" {
-  var player = Player { app: App.new(:meeting, 1), session: ui.Session.new((80, 24)) }
+  var player = Player.scouting(:meeting)
   expect player.screen().contains("Scouting")
   screen = player.press("")
   expect screen.contains("Level 1: First Meeting · Trail 1") and screen.contains("Par 13")
@@ -74,7 +84,7 @@ test "keys are read while a trail is scouted, and none is kept for the trail tha
   set_time_limit(120s)
   (keys, level, number) =
     each((">h1", Level.strings, 3), ("n", Level.strings, 4), ("-", Level.squeeze, 3))
-  var player = Player { app: App.new(:strings, 3), session: ui.Session.new((80, 24)) }
+  var player = Player.scouting(:strings, number: 3)
   _ = player.screen()
   player.tick()
   expect player.screen().contains("Scouting")
@@ -177,7 +187,7 @@ test "a trail shows at once as it was left, and u still works" {
   expect player.press("u").contains(after_undo)
 }
 
-fn Player.trail(self) -> (Level, u32) { (@app.level, @app.number) }
+fn Player.trail(self) -> (Level, u32) { (@app.here.level, @app.here.number) }
 
 fn Player.shows(edit self, level: Level, number: u32, text: Str) -> Bool {
   screen = @screen()
@@ -216,7 +226,7 @@ test "p passes over trails that never showed, and works during scouting" {
 }
 
 test "p has nowhere to go until a trail has shown" {
-  var player = Player { app: App.new(:meeting, 1), session: ui.Session.new((80, 24)) }
+  var player = Player.scouting(:meeting)
   _ = player.press("np")
   _ = player.press("p")
   expect player.shows(:meeting, 2, "Score 0")
@@ -272,7 +282,7 @@ test "n during scouting still passes over the puzzle that was last shown" {
 
 test "the rules stay open while a repeat is passed over" {
   var player = Player.new(:meeting, number: 27)
-  expect player.press("n?").contains("Rules of the trail") and player.app.number == 29
+  expect player.press("n?").contains("Rules of the trail") and player.app.here.number == 29
 }
 
 // All that's below the heading, when the program is started on this trail.
@@ -290,8 +300,8 @@ test "n lands on the next number that looks any different" {
   )
   var player = Player.new(level, number: first)
   var passed_over = 0
-  while player.app.number < last {
-    from = player.app.number
+  while player.app.here.number < last {
+    from = player.app.here.number
     var to = from + 1
     while picture_of(level, to) == picture_of(level, from) { to += 1 }
     _ = player.press("n")
@@ -333,7 +343,7 @@ test "whatever is done elsewhere, each trail is as it was left, hints and all" (
     if notes.get(player.trail()) is some(note) {
       expect screen == note.screen and player.game() == note.game
     } else {
-      expect player.game() == Game.new(generate(player.app.level, player.app.number))
+      expect player.game() == Game.new(generate(player.app.here.level, player.app.here.number))
     }
   }
 }
@@ -547,7 +557,7 @@ test "new runs change no trail, and the bests are the lowest clears that were se
   var rng = random.new(seed), player = Player.new(:meeting)
   var tallies = Map<Level, Tally>(), left = Map<Level, Game>()
   for _ in 0..16 {
-    level = player.app.level
+    level = player.app.here.level
     edit tally = tallies.get_or_insert(level, Tally {})
     keys: Text = match rng.below(8) {
       0..=2 => "r" + "><".repeat(rng.below(4)) + par_keys
@@ -567,10 +577,10 @@ test "new runs change no trail, and the bests are the lowest clears that were se
       _ = player.press(if level is :meeting { "+" } else { "-" })
     }
 
-    (game, was) = (player.game(), left.get(player.app.level) else continue)
+    (game, was) = (player.game(), left.get(player.app.here.level) else continue)
     expect (game.moves, game.canyon, game.score) == (was.moves, was.canyon, was.score)
     expect game.entry().before_restart == was.entry().before_restart
-    seen = tallies[player.app.level]
+    seen = tallies[player.app.here.level]
     expect game.hints == seen.hints
     expect game.bests.overall?.points() == seen.clears.min()
     expect game.bests.unaided?.points() == seen.unaided.min()
@@ -670,7 +680,7 @@ test "a long logbook is in order, scrolls, and stops at its ends" {
   expect player.selected_row() == "7 4294967295 13 - - 0 under way"
 
   // It opens with the current trail in view, however far down that is.
-  player = Player { app: App.new(:meeting, 700, logbook), session: ui.Session.new((80, 22)) }
+  player = Player.scouting(:meeting, (80, 22), 700, logbook)
   _ = player.tap("l")
   expect player.selected_row().starts_with("1 700 ")
 }
@@ -811,8 +821,8 @@ test "the question outlasts the scouting behind it, and still means the trail th
   var player = Player.new(:meeting, number: 28)
   _ = player.press_slowly(">n>>")
   player = Player.new(:meeting, number: 27, logbook: player.app.logbook.value)
-  expect player.tap("nlx").contains("trail 28?") and player.app.number == 28
-  expect player.press("").contains("trail 28?") and player.app.number == 29
+  expect player.tap("nlx").contains("trail 28?") and player.app.here.number == 28
+  expect player.press("").contains("trail 28?") and player.app.here.number == 29
   _ = player.press("y")
   expect player.rows() == ["1 29 13 - - 0 under way"]
   expect player.press("l").contains("Steps 2")
@@ -822,8 +832,8 @@ test "the longest question fits, and a trail that's struck off as it's scouted s
   var player = Player.new(:meeting, number: u32.max_value())
   start = player.game()
   _ = player.press(">")
-  app = App.new(:meeting, u32.max_value(), player.app.logbook.value)
-  player = Player { app, session: ui.Session.new((min_columns, min_rows)) }
+  logbook = player.app.logbook.value
+  player = Player.scouting(:meeting, (min_columns, min_rows), u32.max_value(), logbook)
   _ = player.tap("lx")
   expect player.last_line() == "Strike off level 1, trail 4294967295? y yes, any other key no"
   expect player.tap("yl").contains("Scouting")
