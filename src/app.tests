@@ -1,5 +1,8 @@
 import random
+import ./game { Game }
 import ./generator { generate }
+import ./level { Level }
+import ./puzzle { Puzzle }
 
 type Step = new | other_level | back | hint | strike_off | wait
 
@@ -53,29 +56,29 @@ test "a tour agrees with a diary, even when keys come during scouting" (seed: In
   // At level 1, trails 1427 to 1429 are the same.
   var rng = random.new(seed)
   var app = App.new(TrailId { level: :meeting, number: 1426 })
-  var diary = Diary { at: app.here }
+  var diary = Diary { at: app.tour.here }
   for _ in 0..50 {
     step = Step.all[rng.below(Step.all.size)]
     match step {
       :new => {
-        app.next_trail()
+        app.tour.next_trail()
         diary.leave_for(TrailId { ..diary.at, number: diary.at.number + 1 }, wants_new: true)
       }
       :other_level => {
-        (change, level) = if app.here.level is :meeting {
+        (change, level) = if app.tour.here.level is :meeting {
           (1, Level.squeeze)
         } else {
           (-1, Level.meeting)
         }
 
-        app.change_level(change)
+        app.tour.change_level(change)
         diary.leave_for(TrailId { ..diary.at, level }, wants_new: false)
       }
       :back => {
-        app.go_back()
+        app.tour.go_back()
         diary.go_back()
       }
-      :hint => if edit app.game() is some(game) and not game.canyon.is_clear() {
+      :hint => if edit app.tour.game() is some(game) and not game.canyon.is_clear() {
         game.hint()
         diary.hints.increment(diary.at)
         diary.moves.increment(diary.at)
@@ -88,20 +91,23 @@ test "a tour agrees with a diary, even when keys come during scouting" (seed: In
         app.answer(is_yes)
         if is_yes and not diary.cleared.has(trail) { diary.strike_off(trail) }
       }
-      :wait => while app.game() is none { app.scout_on() }
+      :wait => while app.tour.game() is none { app.scout_on() }
     }
 
     app.update_logbook()
     diary.look(waits: step is :wait)
-    expect app.here == diary.at
-    expect app.game()?.hints == diary.hints.get(diary.at)
-    if app.game() is some(game) { expect game.moves.size == (diary.moves.get(diary.at) else 0) }
+    expect app.tour.here == diary.at
+    expect app.tour.game()?.hints == diary.hints.get(diary.at)
+    if app.tour.game() is some(game) {
+      expect game.moves.size == (diary.moves.get(diary.at) else 0)
+    }
+
     expect Set.of(app.logbook.trails()) == Set.of(diary.moves.keys())
   }
 }
 
 fn App.wait(edit self) {
-  while @game() is none { @scout_on() }
+  while @tour.game() is none { @scout_on() }
   @update_logbook()
 }
 
@@ -111,19 +117,19 @@ test "a trail that's struck off at any turn of its scouting starts afresh, even 
   played.hint()
   logbook.enter(repeat, played.entry())
   var app = App.new(TrailId { ..repeat, number: each(u32(27), u32(28)) }, logbook)
-  if app.here != repeat {
+  if app.tour.here != repeat {
     app.wait()
-    app.next_trail()
+    app.tour.next_trail()
   }
 
-  while app.game() is none and app.here == repeat {
+  while app.tour.game() is none and app.tour.here == repeat {
     var struck = copy app
     struck.open_logbook()
     struck.ask_to_strike_off(repeat)
     struck.answer(true)
     expect struck.logbook.last_shown == app.logbook.last_shown
     struck.wait()
-    expect struck.here == repeat and struck.game() == Game.new(played.puzzle, hints: 1)
+    expect struck.tour.here == repeat and struck.tour.game() == Game.new(played.puzzle, hints: 1)
     expect struck.logbook.entries.is_empty() and not struck.has_found_damage
     app.scout_on()
   }

@@ -26,7 +26,7 @@ pub fn show(edit app: App, row: Size) {
   trail = trails.get(selected)
   if trail is some(named) and ui.is_pressed(:char('x')) { app.ask_to_strike_off(named) }
   is_chosen = ui.is_pressed(:enter)
-  if is_chosen and trail is some(chosen) { app.choose_from_logbook(chosen) }
+  if is_chosen and trail is some(chosen) { app.tour.choose(chosen) }
   if is_chosen or ui.is_pressed(:escape) or ui.is_pressed(:char('l')) { app.page = :trail }
 }
 

@@ -9,6 +9,7 @@ import ./logfile { Trouble }
 import ./party { party_of }
 import ./scene
 import ./solver
+import ./tour { Tour }
 import ./wording
 
 table Arrow | key: Key | symbol: Str | command: Command {
@@ -57,10 +58,11 @@ fn show_app(edit app: App, columns: Int, rows: Int) {
   claim solver.solve.calls.size <= 1
   claim before solver.solve(_, max_positions) { max_positions <= 400_000 }
 
+  here = app.tour.here
   ui.row(() => {
     ui.label("Mules on the Narrow Trail", style: bold)
     ui.spacer()
-    ui.label("Level {app.here.level.number()}: {app.here.level.title} · Trail {app.here.number}")
+    ui.label("Level {here.level.number()}: {here.level.title} · Trail {here.number}")
   })
 
   if app.page is :logbook(row, _) {
@@ -81,11 +83,11 @@ fn show_app(edit app: App, columns: Int, rows: Int) {
 }
 
 fn keep_scouting(edit app: App) {
-  if app.game() is none and ui.every("scout", scouting_period) { app.scout_on() }
+  if app.tour.game() is none and ui.every("scout", scouting_period) { app.scout_on() }
 }
 
 fn show_trail(edit app: App, rows: Int) {
-  if edit app.game() is some(game) {
+  if edit app.tour.game() is some(game) {
     ui.intercept_keys(_ => {
       game.recall_dead_end()
       false
@@ -101,7 +103,7 @@ fn show_trail(edit app: App, rows: Int) {
     keep_scouting(edit app)
   }
 
-  trail_keys(edit app)
+  trail_keys(edit app.tour)
   if ui.is_pressed(:char('l')) { app.open_logbook() }
   if ui.is_pressed(:char('?')) { app.page = :rules }
 }
@@ -132,7 +134,7 @@ fn keys_to_list(app: App) -> List<(Str, Str)> {
     return keys + [("esc l", "close"), ("q", "quit")]
   }
 
-  if app.game() is some(game) {
+  if app.tour.game() is some(game) {
     if not game.canyon.is_clear() { keys.extend([("tab", "switch"), ("h", "hint")]) }
     keys.extend([("u", "undo"), ("r", "restart")])
     if game.canyon.is_clear() { keys.push(("enter", "onward")) }
@@ -212,11 +214,13 @@ fn pressed_command() -> Command? {
   none
 }
 
-fn trail_keys(edit app: App) {
-  if app.game() is some(game) and game.canyon.is_clear() and ui.is_pressed(:enter) { app.move_on() }
+fn trail_keys(edit tour: Tour) {
+  if tour.game() is some(game) and game.canyon.is_clear() and ui.is_pressed(:enter) {
+    tour.move_on()
+  }
 
-  if ui.is_pressed(:char('n')) { app.next_trail() }
-  if ui.is_pressed(:char('p')) { app.go_back() }
-  if ui.is_pressed(:char('+')) or ui.is_pressed(:char('=')) { app.change_level(1) }
-  if ui.is_pressed(:char('-')) { app.change_level(-1) }
+  if ui.is_pressed(:char('n')) { tour.next_trail() }
+  if ui.is_pressed(:char('p')) { tour.go_back() }
+  if ui.is_pressed(:char('+')) or ui.is_pressed(:char('=')) { tour.change_level(1) }
+  if ui.is_pressed(:char('-')) { tour.change_level(-1) }
 }

@@ -61,7 +61,7 @@ fn Player.tick(edit self) {
   _ = @screen()
 }
 
-fn Player.game(self) -> Game { @app.game() else panic("the trail has been scouted") }
+fn Player.game(self) -> Game { @app.tour.game() else panic("the trail has been scouted") }
 
 fn Player.make(edit self, move: Move) {
   while @game().selected != move.handler { _ = @press("\t") }
@@ -187,7 +187,7 @@ test "a trail shows at once as it was left, and u still works" {
   expect player.press("u").contains(after_undo)
 }
 
-fn Player.trail(self) -> (Level, u32) { (@app.here.level, @app.here.number) }
+fn Player.trail(self) -> (Level, u32) { (@app.tour.here.level, @app.tour.here.number) }
 
 fn Player.shows(edit self, level: Level, number: u32, text: Str) -> Bool {
   screen = @screen()
@@ -282,7 +282,7 @@ test "n during scouting still passes over the puzzle that was last shown" {
 
 test "the rules stay open while a repeat is passed over" {
   var player = Player.new(:meeting, number: 27)
-  expect player.press("n?").contains("Rules of the trail") and player.app.here.number == 29
+  expect player.press("n?").contains("Rules of the trail") and player.app.tour.here.number == 29
 }
 
 // All that's below the heading, when the program is started on this trail.
@@ -300,8 +300,8 @@ test "n lands on the next number that looks any different" {
   )
   var player = Player.new(level, number: first)
   var passed_over = 0
-  while player.app.here.number < last {
-    from = player.app.here.number
+  while player.app.tour.here.number < last {
+    from = player.app.tour.here.number
     var to = from + 1
     while picture_of(level, to) == picture_of(level, from) { to += 1 }
     _ = player.press("n")
@@ -343,7 +343,8 @@ test "whatever is done elsewhere, each trail is as it was left, hints and all" (
     if notes.get(player.trail()) is some(note) {
       expect screen == note.screen and player.game() == note.game
     } else {
-      expect player.game() == Game.new(generate(player.app.here.level, player.app.here.number))
+      expect player.game()
+        == Game.new(generate(player.app.tour.here.level, player.app.tour.here.number))
     }
   }
 }
@@ -557,7 +558,7 @@ test "new runs change no trail, and the bests are the lowest clears that were se
   var rng = random.new(seed), player = Player.new(:meeting)
   var tallies = Map<Level, Tally>(), left = Map<Level, Game>()
   for _ in 0..16 {
-    level = player.app.here.level
+    level = player.app.tour.here.level
     edit tally = tallies.get_or_insert(level, Tally {})
     keys: Text = match rng.below(8) {
       0..=2 => "r" + "><".repeat(rng.below(4)) + par_keys
@@ -577,10 +578,10 @@ test "new runs change no trail, and the bests are the lowest clears that were se
       _ = player.press(if level is :meeting { "+" } else { "-" })
     }
 
-    (game, was) = (player.game(), left.get(player.app.here.level) else continue)
+    (game, was) = (player.game(), left.get(player.app.tour.here.level) else continue)
     expect (game.moves, game.canyon, game.score) == (was.moves, was.canyon, was.score)
     expect game.entry().before_restart == was.entry().before_restart
-    seen = tallies[player.app.here.level]
+    seen = tallies[player.app.tour.here.level]
     expect game.hints == seen.hints
     expect game.bests.overall?.points() == seen.clears.min()
     expect game.bests.unaided?.points() == seen.unaided.min()
@@ -821,8 +822,8 @@ test "the question outlasts the scouting behind it, and still means the trail th
   var player = Player.new(:meeting, number: 28)
   _ = player.press_slowly(">n>>")
   player = Player.new(:meeting, number: 27, logbook: player.app.logbook.value)
-  expect player.tap("nlx").contains("trail 28?") and player.app.here.number == 28
-  expect player.press("").contains("trail 28?") and player.app.here.number == 29
+  expect player.tap("nlx").contains("trail 28?") and player.app.tour.here.number == 28
+  expect player.press("").contains("trail 28?") and player.app.tour.here.number == 29
   _ = player.press("y")
   expect player.rows() == ["1 29 13 - - 0 under way"]
   expect player.press("l").contains("Steps 2")
