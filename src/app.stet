@@ -10,9 +10,12 @@ pub type App {
   pub page: Page = :trail,
   pub readonly logbook: Frozen<Logbook>,
   // An entry didn't fit its trail, so the logbook mustn't be saved.
-  pub readonly has_found_damage: Bool = false,
+  has_found_damage: Bool = false,
   has_changed_logbook: Bool = false,
 }
+
+// What there is to tell the saver.
+pub type Handover = unchanged | changed(Frozen<Logbook>) | damaged
 
 pub fn App.new(first_trail: TrailId, take logbook: Logbook = Logbook {}) -> App {
   App { tour: Tour.new(first_trail), logbook: Frozen.of(logbook) }
@@ -83,13 +86,12 @@ pub fn App.update_logbook(edit self) {
   (@logbook, @has_changed_logbook) = (Frozen.of(logbook), true)
 }
 
-// Returns the logbook if it has changed since the last call.
-pub fn App.take_logbook_to_save(edit self) -> Frozen<Logbook>? {
-  claim if @has_found_damage { result is none }
+// Says what has become of the logbook since the last call.
+pub fn App.take_handover(edit self) -> Handover {
+  claim (result is :damaged) == @has_found_damage
 
-  if not @has_changed_logbook or @has_found_damage { return none }
-  @has_changed_logbook = false
-  @logbook
+  if @has_found_damage { return :damaged }
+  if replace(edit @has_changed_logbook, false) { :changed(@logbook) } else { :unchanged }
 }
 
 pub fn App.open_logbook(edit self) {

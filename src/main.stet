@@ -54,21 +54,21 @@ SavingScreen is ScreenIo {
   }
 }
 
-type Outcome { ending: ui.Ending, has_found_damage: Bool }
-
-fn play(screen: terminal.Screen, options: Options, logbook: Logbook) -> Outcome {
+fn play(screen: terminal.Screen, options: Options, logbook: Logbook) -> ui.Ending {
   var app = App.new(first_trail(options, logbook.last_shown), logbook)
   with ScreenIo = screen.io(), ScreenIo = SavingScreen {} {
-    ending = ui.run(
+    ui.run(
       edit app,
       ui.Options { redraw_on: saver.trouble_changed },
       (edit draft, edit provider) => {
         with ui.View = edit provider { view.show(edit draft, Saver.trouble()) }
-        if draft.take_logbook_to_save() is some(changed) { Saver.hand_in(changed) }
+        match draft.take_handover() {
+          :unchanged => {}
+          :changed(changed) => Saver.hand_in(changed)
+          :damaged => Saver.stop(:unreadable)
+        }
       },
     )
-
-    Outcome { ending, has_found_damage: app.has_found_damage }
   }
 }
 
@@ -81,15 +81,15 @@ fn logbook_folder() -> Path? {
 
 // Takes over the terminal, runs the view until it ends, and then puts the terminal back. The last
 // save comes before that, so that a second Ctrl-C can't interrupt it.
-fn run_on_screen(options: Options) -> Outcome {
-  (outcome, received) = terminal.full_screen(time_to_stop, screen => {
+fn run_on_screen(options: Options) -> ui.Ending {
+  (ending, received) = terminal.full_screen(time_to_stop, screen => {
     if options.no_save { return play(screen, options, Logbook {}) }
     saver.run(logbook_folder(), logbook => play(screen, options, logbook))
   })
 
   // If a signal stopped the program, it exits by that signal once main has returned.
   if received is some(signal) { Signals.exit_with_signal(signal) }
-  outcome
+  ending
 }
 
 fn say_last(word: LastWord) {
@@ -102,12 +102,12 @@ fn say_last(word: LastWord) {
 pub fn main() -> u8 {
   options = cli.read<Options>("mules") catch e { return cli.report(e) }
   with Saver = Tray.new() {
-    outcome = run_on_screen(options) catch e {
+    ending = run_on_screen(options) catch e {
       return io.report(1, "mules: can't use the terminal: {e}")
     }
 
-    if Saver.last_word(outcome.has_found_damage) is some(word) { say_last(word) }
-    match outcome.ending {
+    if Saver.last_word() is some(word) { say_last(word) }
+    match ending {
       :quit => 0
       :interrupted => 130  // as a shell reports Ctrl-C
     }

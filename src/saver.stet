@@ -24,6 +24,17 @@ pub table LastWord | line: LogLine {
   unread           | "mules: can't read the logbook"
 }
 
+// Whether this run is saving, and if not, why.
+pub type Status =
+  | off  // It's a run with --no-save, or the logbook is yet to be opened.
+  | saving
+  | failing(Trouble)  // The last try failed, and there will be another.
+  | stopped(Trouble)  // Nothing more is taken in. What was owed before is still saved.
+
+pub fn Status.trouble(self) -> Trouble? {
+  if self is :failing(trouble) | :stopped(trouble) { trouble } else { none }
+}
+
 type Job = save_logbook
 
 locked port Threads = cores.Crew<Job>
@@ -40,7 +51,7 @@ pub locked port Saver = Tray {
   begin_save,
   end_save,
   trouble,
-  report,
+  stop,
   close,
   is_closed,
   note_denial,
@@ -50,13 +61,11 @@ pub locked port Saver = Tray {
 
 pub type Tray {
   opened: Frozen<Logbook>? = none,
-  // A run that couldn't open the logbook saves nothing, and so owes nothing.
-  is_saving: Bool = false,
+  status: Status = :off,
   news: Frozen<Logbook>? = none,
   being_saved: Frozen<Logbook>? = none,
   // Someone is waiting for the next save, so it mustn't be put off.
   is_rushed: Bool = false,
-  trouble: Trouble? = none,
   is_closed: Bool = false,
   // The runtime may have printed a line about a change that was denied.
   was_denied: Bool = false,
@@ -64,16 +73,17 @@ pub type Tray {
 
 fn Tray.opened(self) -> Frozen<Logbook>? { @opened }
 
-fn Tray.put_opened(edit self, take logbook: Logbook, is_saving: Bool) {
-  (@opened, @is_saving) = (Frozen.of(logbook), is_saving)
+fn Tray.put_opened(edit self, take logbook: Logbook, status: Status) {
+  @opened = Frozen.of(logbook)
+  @set_status(status)
   tray_changed.wake_all()
 }
 
 // Has this logbook saved soon, in place of any earlier one that's still waiting.
 pub fn Tray.hand_in(edit self, take logbook: Frozen<Logbook>) {
-  claim if @is_saving { @owed() == old logbook }
+  claim if @status is :saving | :failing(_) { @owed() == old logbook }
 
-  if @is_saving { @news = logbook }
+  if @status is :saving | :failing(_) { @news = logbook }
   tray_changed.wake_all()
 }
 
@@ -103,18 +113,28 @@ fn Tray.begin_save(edit self) -> Frozen<Logbook>? {
 fn Tray.end_save(edit self, trouble: Trouble?) {
   // Only a save that worked, with nothing handed in meanwhile, leaves the saver with no more to do.
   claim if trouble is none { @news == old @news } else { @news == (old self).owed() }
+  claim if old @status is :stopped(_) { @status == old @status }
 
   tried = @being_saved.take()
   if trouble is not none and @news is none { @news = tried }
-  @report(trouble)
+  if @status is not :stopped(_) {
+    @set_status(if trouble is some(cause) { :failing(cause) } else { :saving })
+  }
+
   tray_changed.wake_all()
 }
 
-pub fn Tray.trouble(self) -> Trouble? { @trouble }
+pub fn Tray.trouble(self) -> Trouble? { @status.trouble() }
 
-fn Tray.report(edit self, trouble: Trouble?) {
-  if trouble != @trouble { trouble_changed.wake_all() }
-  @trouble = trouble
+pub fn Tray.stop(edit self, trouble: Trouble) {
+  claim @status == :stopped(trouble) and @owed() == (old self).owed()
+
+  @set_status(:stopped(trouble))
+}
+
+fn Tray.set_status(edit self, status: Status) {
+  if status.trouble() != @status.trouble() { trouble_changed.wake_all() }
+  @status = status
 }
 
 fn Tray.close(edit self) {
@@ -129,14 +149,17 @@ fn Tray.note_denial(edit self) { @was_denied = true }
 pub fn Tray.was_denied(self) -> Bool { @was_denied }
 
 // There's no word unless a save failed, or the runtime may have printed something that needs
-// putting right. A run that has found damage has stopped handing its changes in.
-pub fn Tray.last_word(self, has_found_damage: Bool) -> LastWord? {
+// putting right.
+pub fn Tray.last_word(self) -> LastWord? {
   claim if @owed() is not none { result is :unwritten }
-  claim if result is :saved { @owed() is none and not has_found_damage }
+  claim if result is :saved { @owed() is none and @status is not :stopped(_) }
 
-  if @news is not none or @being_saved is not none or @trouble is :unwritable { return :unwritten }
+  if @news is not none or @being_saved is not none or @trouble() is :unwritable {
+    return :unwritten
+  }
+
   if not @was_denied { return none }
-  if has_found_damage { :unread } else { :saved }
+  if @status is :stopped(_) { :unread } else { :saved }
 }
 
 pub fn Tray.new() -> Tray { Tray {} }
@@ -166,15 +189,12 @@ pub fn flush() {
   _ = tray_changed.wait_until(wait_for_flush, () => Saver.has_tried())
 }
 
-fn play_unsaved(trouble: Trouble) {
-  Saver.report(trouble)
-  Saver.put_opened(Logbook {}, is_saving: false)
-}
+fn play_unsaved(trouble: Trouble) { Saver.put_opened(Logbook {}, :stopped(trouble)) }
 
 fn open_and_save(folder: Path?) {
   place = folder else return play_unsaved(:unwritable)
   (opened, logbook) = logfile.open(place) catch trouble { return play_unsaved(trouble) }
-  Saver.put_opened(logbook, is_saving: true)
+  Saver.put_opened(logbook, :saving)
   var file = opened
   save_until_closed(edit file)
   if file.was_denied { Saver.note_denial() }

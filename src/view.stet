@@ -32,8 +32,7 @@ const dim = Style { dim: true }
 const scouting_period = 1ms
 
 // This runs again after every key or timer, so change the state only inside a handler.
-pub fn show(edit app: App, saver_trouble: Trouble? = none) {
-  trouble: Trouble? = if app.has_found_damage { :unreadable } else { saver_trouble }
+pub fn show(edit app: App, trouble: Trouble? = none) {
   ui.with_size((columns, rows) => {
     if columns >= min_columns and rows >= min_rows {
       show_app(edit app, columns, if trouble is none { rows } else { rows - 1 })

@@ -537,9 +537,10 @@ test "an entry that doesn't fit its trail is damage, and the trail starts afresh
   _ = player.press(par_keys)
   logbook.entries[TrailId { level: :squeeze, number: 1 }] = player.game().entry()
   player = Player.new(:meeting, logbook: logbook)
-  expect not player.app.has_found_damage
+  expect player.app.take_handover() is not :damaged
   _ = player.press("+")
-  expect player.app.has_found_damage and player.game() == Game.new(generate(:squeeze, 1))
+  expect player.app.take_handover() is :damaged
+  expect player.game() == Game.new(generate(:squeeze, 1))
 }
 
 // What a player could note down of a trail: the points of each clear, and the hints taken.
