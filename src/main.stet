@@ -12,7 +12,8 @@ import extra/term_ui as ui
 import ./app { App }
 import ./level { Level }
 import ./logbook { Logbook, TrailId }
-import ./saver { LastWord, Saver, Tray }
+import ./saver { Saver }
+import ./tray { Tray }
 import ./view
 
 type LevelNumber = Int where 1 <= it <= Level.all.size
@@ -59,9 +60,10 @@ fn play(screen: terminal.Screen, options: Options, logbook: Logbook) -> ui.Endin
   with ScreenIo = screen.io(), ScreenIo = SavingScreen {} {
     ui.run(
       edit app,
-      ui.Options { redraw_on: saver.trouble_changed },
+      ui.Options { redraw_on: tray.trouble_changed },
       (edit draft, edit provider) => {
-        with ui.View = edit provider { view.show(edit draft, Saver.trouble()) }
+        trouble = Saver.snapshot().status.trouble()
+        with ui.View = edit provider { view.show(edit draft, trouble) }
         match draft.take_handover() {
           :unchanged => {}
           :changed(changed) => Saver.hand_in(changed)
@@ -92,11 +94,12 @@ fn run_on_screen(options: Options) -> ui.Ending {
   ending
 }
 
-fn say_last(word: LastWord) {
+fn say_last_word(at_end: Tray) {
+  word = at_end.last_word() else return
   Log.line(word.line)
 
   // The runtime may hold its line about a denial back until the exit, when it would come last.
-  if Saver.was_denied() and Exec.standard_stream(:error) is :ok(stream) { Net.close(stream) }
+  if at_end.was_denied and Exec.standard_stream(:error) is :ok(stream) { Net.close(stream) }
 }
 
 pub fn main() -> u8 {
@@ -106,7 +109,7 @@ pub fn main() -> u8 {
       return io.report(1, "mules: can't use the terminal: {e}")
     }
 
-    if Saver.last_word() is some(word) { say_last(word) }
+    say_last_word(Saver.snapshot())
     match ending {
       :quit => 0
       :interrupted => 130  // as a shell reports Ctrl-C
