@@ -2,15 +2,14 @@
 //
 // The runtime prints a line of its own about a change that's denied, which would alarm a player
 // whose moves were saved later. So this module avoids such changes where it can.
-import bytes
 import cores
-import crc
 import file_details
 import io
 import system
 import tasks
 import unix { FileInfo }
 import ./logbook { Logbook }
+import ./logfile_format { Decoded, Encoded, checksum_of, decode, encode }
 
 pub table Trouble | notice: Str {
   in_use          | "Not saving: open in another window"
@@ -23,25 +22,6 @@ const wait_for_lock = 250ms
 
 // A disk that takes longer than this has stopped answering.
 const wait_for_disk = 10s
-
-// The file begins with a checksum of the rest, since damage may leave bytes that still decode.
-const checksum_size = 4
-
-pub fn encode(logbook: Logbook) -> List<u8> {
-  body = bytes.encode(logbook)
-  concat([crc.crc32(0, body).be_bytes(), body])
-}
-
-fn decode(contents: [u8]) -> Logbook? {
-  _ = try checksum_of(contents)
-  bytes.try_decode<Logbook>(contents[checksum_size..])
-}
-
-// Returns none if the checksum is wrong.
-fn checksum_of(contents: [u8]) -> u32? {
-  checksum = try contents.be32(0)
-  if checksum == crc.crc32(0, contents[checksum_size..]) { checksum } else { none }
-}
 
 pub type Logfile {
   folder: Path,
@@ -67,8 +47,8 @@ pub fn open(folder: Path) -> (Logfile, Logbook) fails Trouble {
   }
 
   contents = found else return (file, Logbook {})
-  logbook = decode(contents) else fail Trouble.unreadable
-  file.replaceable.push(checksum_of(contents) else panic("it has been decoded"))
+  Decoded { logbook, checksum } = decode(contents) else fail Trouble.unreadable
+  file.replaceable.push(checksum)
   (file, logbook)
 }
 
@@ -80,8 +60,7 @@ fn read_own(folder: Path) -> List<u8> {
 pub fn Logfile.save(edit self, logbook: Logbook) fails Trouble {
   if @lock is none { @lock_folder() }
   if @lock is none { fail Trouble.unwritable }
-  contents = encode(logbook)
-  checksum = contents.be32(0) else panic("it begins with a checksum")
+  Encoded { contents, checksum } = encode(logbook)
   (folder, replaceable) = (@folder, @replaceable)
   on_disk(() => replace_own(folder, replaceable, contents)) catch e {
     if e is Trouble(trouble) { fail trouble }

@@ -1,4 +1,3 @@
-import codec
 import system { FakeDisk }
 import ./game { Game }
 import ./generator { generate }
@@ -39,17 +38,6 @@ test "a second copy is kept out until the first has gone" {
   expect on_file() == logbook_after(1)
 }
 
-test "damage to any byte is noticed, and so is a file that's cut short or has grown" {
-  whole = encode(logbook_after(13))
-  for at in 0..whole.size {
-    var changed = copy whole
-    changed[at] ^= 1
-    expect decode(changed) is none and decode(whole[..at]) is none
-  }
-
-  expect decode(whole + [0]) is none
-}
-
 test "a logbook that's damaged or can't be read isn't opened, or left locked" {
   save_once(logbook_after(1))
   if each(true, false) { Fs.files[path] = copy "mule".bytes } else { Fs.denied = [path] }
@@ -63,10 +51,12 @@ test "whichever step of a save fails, the next save works" {
   file.save(logbook_after(1))
   Fs.failing_changes = [each(0..8)]
   file.save(logbook_after(2)) catch trouble { expect trouble is :unwritable }
-  expect [logbook_after(1), logbook_after(2)].any(logbook => Fs.files[path] == encode(logbook))
+  expect [logbook_after(1), logbook_after(2)].any(
+    logbook => Fs.files[path] == encode(logbook).contents
+  )
   Fs.failing_changes = []
   file.save(logbook_after(3))
-  expect Fs.files[path] == encode(logbook_after(3))
+  expect Fs.files[path] == encode(logbook_after(3)).contents
 }
 
 test "a folder that couldn't be made at first is made by a later save" {
@@ -76,7 +66,7 @@ test "a folder that couldn't be made at first is made by a later save" {
   io.remove("state")
   file.save(logbook_after(2))
   expect on_file() fails :in_use
-  expect Fs.files[path] == encode(logbook_after(2))
+  expect Fs.files[path] == encode(logbook_after(2)).contents
 }
 
 test "a folder that's removed during a run is made and locked again" {
@@ -86,7 +76,7 @@ test "a folder that's removed during a run is made and locked again" {
   expect file.save(logbook_after(2)) fails :unwritable
   file.save(logbook_after(3))
   expect on_file() fails :in_use
-  expect Fs.files[path] == encode(logbook_after(3))
+  expect Fs.files[path] == encode(logbook_after(3)).contents
 }
 
 test "a logbook that another copy has begun meanwhile isn't replaced" {
@@ -98,15 +88,15 @@ test "a logbook that another copy has begun meanwhile isn't replaced" {
   other.save(logbook_after(13))
   _ = take other
   expect late.save(logbook_after(2)) fails :unwritable
-  expect Fs.files[path] == encode(logbook_after(13))
+  expect Fs.files[path] == encode(logbook_after(13)).contents
 }
 
 test "a logbook from elsewhere doesn't become this run's by matching one of its tries" {
   var file = opened()
   file.save(logbook_after(1))
-  Fs.files[path] = encode(logbook_after(3))
+  Fs.files[path] = encode(logbook_after(3)).contents
   for hints in [2, 3, 3, 4] { expect file.save(logbook_after(hints)) fails :unwritable }
-  expect Fs.files[path] == encode(logbook_after(3))
+  expect Fs.files[path] == encode(logbook_after(3)).contents
 }
 
 test "a logbook that's damaged during a run is left as it is" {
@@ -115,17 +105,4 @@ test "a logbook that's damaged during a run is left as it is" {
   Fs.files[path] = copy "mule".bytes
   expect file.save(logbook_after(2)) fails :unreadable
   expect Fs.files[path] == "mule".bytes
-}
-
-test "a logbook from before trails could be struck off still opens" {
-  // That program wrote this after h and → on level 1, trail 1.
-  written = "6cd979cb820728abed82766b447c01c0b1856282766b447c01c0b18586e1193b368d643e6d767c1f"
-    + "f9e0008334076f517e59a2025e5aebd900c13682c04d5100c13682c04d51e000822a53019d000d01"
-    + "821c5d7871e0e0"
-  var game = Game.new(generate(:meeting, 1))
-  game.hint()
-  game.command(:walk(:downhill))
-  trail = TrailId { level: :meeting, number: 1 }
-  expect decode(codec.from_hex(written) else panic("it's hex"))
-    == Logbook { entries: Map.of_pairs([(trail, game.entry())]), last_shown: trail }
 }

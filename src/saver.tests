@@ -11,6 +11,7 @@ import server/scenarios {
 import ./game { Game }
 import ./generator { generate }
 import ./logbook { TrailId }
+import ./logfile_format
 import ./main
 
 const logbook_path = "/home/ann/.local/state/mules/logbook"
@@ -227,7 +228,7 @@ test "a logbook whose entry doesn't fit its trail is left as it is" with scenari
   at_home(() => {
     trail = TrailId { level: :meeting, number: 1 }
     entries = Map.of_pairs([(trail, Game.new(generate(:squeeze, 1)).entry())])
-    contents = logfile.encode(Logbook { entries, last_shown: trail })
+    contents = logfile_format.encode(Logbook { entries, last_shown: trail }).contents
     write_file(logbook_path, contents)
     launch("", ["Steps 0", "Not saving: can't read the logbook"]).quit(par_keys)
     expect read_file_bytes(logbook_path) == contents
@@ -506,7 +507,7 @@ test "quitting doesn't call the logbook saved once damage has stopped the saving
   at_home(() => {
     trail = TrailId { level: :meeting, number: 2 }
     entries = Map.of_pairs([(trail, Game.new(generate(:squeeze, 1)).entry())])
-    write_file(logbook_path, logfile.encode(Logbook { entries }))
+    write_file(logbook_path, logfile_format.encode(Logbook { entries }).contents)
     game = launch(first_trail)
     Disk.draft_in_turn.answer_next(:failed(:denied))
     game.press(">", ["Steps 1"])
