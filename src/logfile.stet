@@ -1,7 +1,6 @@
 // The logbook on disk: one file, which is replaced whole, in a folder that one copy locks.
-//
-// The runtime prints a line of its own about a change that's denied, which would alarm a player
-// whose moves were saved later. So this module avoids such changes where it can.
+part quiet_files
+
 import cores
 import file_details
 import io
@@ -30,18 +29,15 @@ pub type Logfile {
   // The checksums of the files that this run may replace: the one that it last read or saved, and
   // those of its failed saves since then, any of which may have reached the disk.
   replaceable: List<u32> = [],
-  // A change was denied all the same, so the runtime may have printed a line about it.
+  // The runtime may have printed a line about a change that was denied.
   pub readonly was_denied: Bool = false,
 }
-
-// The failure of a change that the runtime may have printed a line about.
-type Denied {}
 
 // Returns an empty logbook if there's none yet, even if there's nowhere to write one.
 pub fn open(folder: Path) -> (Logfile, Logbook) fails Trouble {
   var file = Logfile { folder }
   file.lock_folder()
-  found = on_disk(() => some(read_own(folder))) catch e {
+  found = on_disk(() => some(read_quietly(folder))) catch e {
     if e is not io.Error { reason: :missing | :not_folder, .. } { fail Trouble.unreadable }
     none
   }
@@ -50,11 +46,6 @@ pub fn open(folder: Path) -> (Logfile, Logbook) fails Trouble {
   Decoded { logbook, checksum } = decode(contents) else fail Trouble.unreadable
   file.replaceable.push(checksum)
   (file, logbook)
-}
-
-fn read_own(folder: Path) -> List<u8> {
-  if is_linked_away(folder) { fail Trouble.unreadable }
-  io.read("{folder}/logbook")
 }
 
 pub fn Logfile.save(edit self, logbook: Logbook) fails Trouble {
@@ -76,62 +67,26 @@ pub fn Logfile.save(edit self, logbook: Logbook) fails Trouble {
 }
 
 fn replace_own(folder: Path, replaceable: [u32], contents: [u8]) {
-  path: Path = "{folder}/logbook"
-  if is_linked_away(folder) { fail Trouble.unwritable }
-  if is_forbidden(folder, :write) or is_forbidden(path, :read) or is_forbidden(path, :write) {
-    fail Trouble.unwritable
-  }
-
-  // A wait with no end would be logged.
-  io.update(path, wait: wait_for_disk, had => {
+  update_quietly(folder, had => {
     if had is some(there) {
       checksum = checksum_of(there) else fail Trouble.unreadable
       if not replaceable.has(checksum) { fail Trouble.unwritable }
     }
 
     copy contents
-  }) catch io.Error { reason: :denied, .. } {
-    fail Denied {}
-  }
-}
-
-// The limits deny a link out of the folder, with advice for the programmer. So a link is only used
-// if it names a place inside that's reached by no other link.
-fn is_linked_away(folder: Path) -> Bool {
-  path: Path = "{folder}/logbook"
-  if file_details.metadata(path, follow: false)?.kind is not :link { return false }
-  var target = system.decode_file_name(file_details.link_target(path))
-  for prefix in [io.real_path(folder), folder.display(), "."] {
-    target = copy target.trim_prefix("{prefix}/")
-  }
-
-  place = io.Folder.open_to_read(folder)
-  found = place.stat(target) catch io.Error { reason: :invalid | :link, .. } { return true }
-  found?.kind is :link
-}
-
-fn is_forbidden(path: Path, access: unix.Access) -> Bool {
-  FileInfo.check_access(path, access) is :failed(:denied)
+  })
 }
 
 // Makes the folder if it's missing. Leaves it unlocked if it can't be made or locked.
 fn Logfile.lock_folder(edit self) fails Trouble {
   folder = @folder
   @lock = on_disk(() => {
-    if not io.exists(folder) { make_folder(folder) }
+    if not io.exists(folder) { make_folder_quietly(folder) }
     some(io.lock("{folder}/", wait_for_lock))
   }) catch e {
     if e is io.Error { reason: :busy, .. } { fail Trouble.in_use }
     if e is Denied(_) { @was_denied = true }
     none
-  }
-}
-
-// The limits don't let the game ask about the folders above its own. But making just the one is
-// denied quietly, so the others are only tried if they're missing.
-fn make_folder(folder: Path) {
-  file_details.make_folder(folder, 0o777) catch io.Error { reason: :missing | :exists, .. } {
-    io.make_folders(folder) catch io.Error { reason: :denied, .. } { fail Denied {} }
   }
 }
 
