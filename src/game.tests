@@ -1,16 +1,13 @@
 import random
 import /test/plain_search { stances }
 import ./generator { generate }
-import ./helpers { command_for, ledge, sample, sketch }
+import ./helpers { command_for, ledge, puzzle_of, sample, sketch }
 import ./level { Level }
 import ./trail { Trail }
 import ./walker { Lineup }
 import ./wording
 
-fn game_of(start: Canyon) -> Game {
-  :solved(moves) = solver.solve(start, 100_000) else panic("the sample has a solution")
-  Game.new(Puzzle.checked(start, moves) else panic("the solution clears the sample"))
-}
+fn game_of(start: Canyon) -> Game { Game.new(puzzle_of(start)) }
 
 fn Game.press(edit self, keys: Str) {
   for key in keys.chars {

@@ -1,36 +1,26 @@
-import ./game { Game }
-import ./generator { generate }
-
-const trail = TrailId { level: :meeting, number: 1 }
-
-// Thirteen hints clear the trail.
-fn entry_after(hints: Int) -> Entry {
-  var game = Game.new(generate(trail.level, trail.number))
-  for _ in 0..hints { game.hint() }
-  game.entry()
-}
+import ./helpers { first_trail, game_after }
 
 test "a trail that's struck off with no hints taken leaves no trace" {
-  var logbook = Logbook { last_shown: trail }
-  logbook.enter(trail, entry_after(0))
-  expect logbook.strike_off(trail)
-  expect logbook == Logbook { last_shown: trail }
-  expect not logbook.strike_off(trail)
+  var logbook = Logbook { last_shown: first_trail }
+  logbook.enter(first_trail, game_after(0).entry())
+  expect logbook.strike_off(first_trail)
+  expect logbook == Logbook { last_shown: first_trail }
+  expect not logbook.strike_off(first_trail)
 }
 
 test "a struck-off trail's hints are kept until it has an entry again" {
   var logbook = Logbook {}
-  logbook.enter(trail, entry_after(2))
-  expect logbook.strike_off(trail)
-  expect logbook.trails().is_empty() and logbook.hints_on(trail) == 2
-  logbook.enter(trail, entry_after(3))
-  expect logbook.struck_hints.is_empty() and logbook.hints_on(trail) == 3
+  logbook.enter(first_trail, game_after(2).entry())
+  expect logbook.strike_off(first_trail)
+  expect logbook.trails().is_empty() and logbook.hints_on(first_trail) == 2
+  logbook.enter(first_trail, game_after(3).entry())
+  expect logbook.struck_hints.is_empty() and logbook.hints_on(first_trail) == 3
 }
 
 test "a trail with a best isn't struck off, even if that wasn't unaided" {
   var logbook = Logbook {}
-  logbook.enter(trail, entry_after(13))
+  logbook.enter(first_trail, game_after(13).entry())
   before = logbook
-  expect not logbook.strike_off(trail)
+  expect not logbook.strike_off(first_trail)
   expect logbook == before
 }

@@ -1,18 +1,9 @@
 import system { FakeDisk }
-import ./game { Game }
-import ./generator { generate }
-import ./logbook { TrailId }
+import ./helpers { logbook_after }
 
 with Fs, Disk, FileInfo, FileControl = FakeDisk.new()
 
 const path = "state/mules/logbook"
-
-fn logbook_after(hints: Int) -> Logbook {
-  var game = Game.new(generate(:meeting, 1))
-  for _ in 0..hints { game.hint() }
-  trail = TrailId { level: :meeting, number: 1 }
-  Logbook { entries: Map.of_pairs([(trail, game.entry())]), last_shown: trail }
-}
 
 fn opened() -> Logfile { open("state/mules").0 }
 

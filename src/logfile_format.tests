@@ -1,17 +1,8 @@
 import codec
-import ./game { Game }
-import ./generator { generate }
-import ./logbook { TrailId }
-
-fn logbook_of(game: Game) -> Logbook {
-  trail = TrailId { level: :meeting, number: 1 }
-  Logbook { entries: Map.of_pairs([(trail, game.entry())]), last_shown: trail }
-}
+import ./helpers { game_after, logbook_after, logbook_with }
 
 test "damage to any byte is noticed, and so is a file that's cut short or has grown" {
-  var game = Game.new(generate(:meeting, 1))
-  for _ in 0..13 { game.hint() }
-  whole = encode(logbook_of(game)).contents
+  whole = encode(logbook_after(13)).contents
   for at in 0..whole.size {
     var changed = copy whole
     changed[at] ^= 1
@@ -26,8 +17,8 @@ test "a logbook from before trails could be struck off still opens" {
   written = "6cd979cb820728abed82766b447c01c0b1856282766b447c01c0b18586e1193b368d643e6d767c1f"
     + "f9e0008334076f517e59a2025e5aebd900c13682c04d5100c13682c04d51e000822a53019d000d01"
     + "821c5d7871e0e0"
-  var game = Game.new(generate(:meeting, 1))
-  game.hint()
+  var game = game_after(hints: 1)
   game.command(:walk(:downhill))
-  expect decode(codec.from_hex(written) else panic("it's hex"))?.logbook == logbook_of(game)
+  expect decode(codec.from_hex(written) else panic("it's hex"))?.logbook
+    == logbook_with(game.entry())
 }

@@ -1,5 +1,4 @@
-import ./helpers { command_for, ledge, sample }
-import ./solver
+import ./helpers { command_for, ledge, puzzle_of, sample }
 import ./trail { Column, Ledge, Trail }
 import ./walker { Lineup, carrier }
 
@@ -22,9 +21,7 @@ fn puzzle_with(
   stops: List<Column> = [4, 6],
   mail: List<u8> = [1, 0],
 ) -> Puzzle {
-  start = Canyon.new(Trail { length: 8, ledges, stops }, Lineup { mail, climbers: [0] })
-  :solved(moves) = solver.solve(start, 100_000) else panic("the sample has a solution")
-  Puzzle.checked(start, moves) else panic("the solution clears the sample")
+  puzzle_of(Canyon.new(Trail { length: 8, ledges, stops }, Lineup { mail, climbers: [0] }))
 }
 
 test "puzzles differ by a ledge, a ramp, a stop or the line-up, but not by the ledges' order" {

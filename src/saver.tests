@@ -10,60 +10,56 @@ import server/scenarios {
 }
 import ./game { Game }
 import ./generator { generate }
+import ./helpers {
+  first_trail, logbook_with, no_way, par_keys, squeezed, stranding_keys, with_arrows,
+}
 import ./logbook { TrailId }
 import ./logfile_format
 import ./main
 
 const logbook_path = "/home/ann/.local/state/mules/logbook"
 const cannot_write = "Not saving: can't write the logbook"
-const first_trail = "--level 1 --trail 1"
-
-// This clears level 1, trail 1 with Score 13. The arrow keys are written as < > ^ and v.
-const par_keys = ">>>\t<v<<\t>>>><<"
+const on_first_trail = "--level 1 --trail 1"
 
 fn at_home(story: fn()) {
   scenarios.run(main.main, autostart: false, settings: ["HOME=/home/ann"], story)
 }
 
 // One copy of the game, on a terminal of its own.
-type Window { process: HostProcess }
+type SimulatedGame { process: HostProcess }
 
-fn Window.new(arguments: Str) -> Window {
-  Window { process: start_command(arguments, has_terminal: true) }
+fn SimulatedGame.new(arguments: Str) -> SimulatedGame {
+  SimulatedGame { process: start_command(arguments, has_terminal: true) }
 }
 
 // Runs of spaces are closed up, so that a row of the logbook is easy to write.
-fn Window.screen(self) -> Text {
+fn SimulatedGame.screen(self) -> Text {
   var pane = tui.Pane.new(80, 24, 0)
   _ = pane.push(@process.terminal_output().bytes)
-  pane.frame(0).text().lines().map(line => line.words().list().join(" ") + "\n").join("")
+  pane.frame(0).text().lines().map(line => squeezed(line) + "\n").join("")
 }
 
-fn Window.shows(self, texts: [Str]) -> Bool {
+fn SimulatedGame.shows(self, texts: [Str]) -> Bool {
   screen = @screen()
   texts.all(text => screen.contains(text))
 }
 
-fn Window.send(self, keys: Str) {
-  @process.type_text(
-    keys.replace("<", "\x1b[D").replace(">", "\x1b[C").replace("^", "\x1b[A").replace("v", "\x1b[B")
-  )
-}
+fn SimulatedGame.send(self, keys: Str) { @process.type_text(with_arrows(keys)) }
 
 // Types the keys, and expects the screen to show all of the texts a second later.
-fn Window.press(self, keys: Str, texts: [Str]) {
+fn SimulatedGame.press(self, keys: Str, texts: [Str]) {
   @send(keys)
   wait(1s)
   for text in texts { expect @screen().contains(text) }
 }
 
-fn Window.quit(self, keys_before: Str = "") {
+fn SimulatedGame.quit(self, keys_before: Str = "") {
   @send("{keys_before}q")
   expect @process.wait_for_exit(1s) == 0
 }
 
-fn launch(arguments: Str, texts: [Str] = []) -> Window {
-  game = Window.new(arguments)
+fn launch(arguments: Str, texts: [Str] = []) -> SimulatedGame {
+  game = SimulatedGame.new(arguments)
   game.press("", texts)
   expect game.shows(["Steps"])
   game
@@ -71,7 +67,7 @@ fn launch(arguments: Str, texts: [Str] = []) -> Window {
 
 test "a restarted attempt is there the next day, and the way back isn't" with scenarios {
   at_home(() => {
-    launch(first_trail).quit(">>1<r")
+    launch(on_first_trail).quit(">>1<r")
     game = launch("", ["Level 1: First Meeting · Trail 1\n", "Score 0"])
     before = game.screen()
     game.press("p", [before])
@@ -83,14 +79,14 @@ test "a restarted attempt is there the next day, and the way back isn't" with sc
 
 test "bests, hints and the trail last shown carry over several days" with scenarios {
   at_home(() => {
-    first = launch(first_trail)
+    first = launch(on_first_trail)
     first.press("><{par_keys}", ["Best 15 · Par 13"])
     first.press("u", ["Score 14", "Best 15"])
     first.press("r{"><".repeat(4)}{par_keys}", ["Score 21", "★ ☆ ☆", "Best 15"])
     first.press("l", ["1 trail cleared · 2 stars unaided"])
     first.quit("lrhhhhh")
 
-    second = launch(first_trail, ["Steps 5"])
+    second = launch(on_first_trail, ["Steps 5"])
     second.press("r{par_keys}", [
       "Trail clear with 5 hints. That's par, and can't be beaten!",
       "Best 13 · Par 13",
@@ -121,10 +117,9 @@ test "either option alone chooses as it does with no logbook" with scenarios {
 }
 
 test "a dead end outlasts a kill or a power cut" with scenarios {
-  no_way = "There's no way through from here. Undo, or restart."
   at_home(() => {
     killed = launch("--level 2 --trail 5")
-    killed.press(">>>1>^\t<<<1\t<v1>\t<>^1\t<>>", [no_way])
+    killed.press(stranding_keys, [no_way])
     if each(true, false) { killed.process.signal(:kill) } else { scenarios.power_loss() }
     game = launch("", ["Level 2: Tight Squeeze · Trail 5\n", "Score 29", "\nRosa:", no_way])
     game.press("u", ["Score 28"])
@@ -135,7 +130,7 @@ test "a dead end outlasts a kill or a power cut" with scenarios {
 test "no way of ending loses the last move, even while an earlier one is being saved"
     with scenarios {
   at_home(() => {
-    game = launch(first_trail)
+    game = launch(on_first_trail)
     for _ in 0..2 {
       game.send(">")
       wait(20ms)
@@ -156,9 +151,9 @@ test "no way of ending loses the last move, even while an earlier one is being s
 
 test "a second copy doesn't save, and nor does --no-save" with scenarios {
   at_home(() => {
-    first = launch(first_trail)
+    first = launch(on_first_trail)
     first.press(">>", ["Steps 2"])
-    second = launch(first_trail, ["Steps 0", "Not saving: open in another window"])
+    second = launch(on_first_trail, ["Steps 0", "Not saving: open in another window"])
     second.press(par_keys, ["Trail clear", "Not saving: open in another window"])
     first.quit()
     second.quit("u<")
@@ -166,7 +161,7 @@ test "a second copy doesn't save, and nor does --no-save" with scenarios {
     third = launch("", ["Steps 2"])
     expect not third.shows(["Best"]) and not third.shows(["Not saving"])
     saved = read_file_bytes(logbook_path)
-    unsaved = launch("--no-save {first_trail}", ["Steps 0"])
+    unsaved = launch("--no-save {on_first_trail}", ["Steps 0"])
     unsaved.press("l", ["No trails yet."])
     third.quit()
     unsaved.press("l>l", ["under way"])
@@ -181,7 +176,7 @@ test "of two copies that start together, just one saves" with scenarios {
     copies = simulate(only: [], () => {
       // Longer delays can add up to a disk that doesn't answer, which the next test covers.
       sim.set_max_delay(300ms)
-      started = [1, 2].map(_ => Window.new(first_trail))
+      started = [1, 2].map(_ => SimulatedGame.new(on_first_trail))
       wait(20s)
       started
     })
@@ -198,10 +193,10 @@ test "of two copies that start together, just one saves" with scenarios {
 test "a second copy whose lock gets no answer in time is kept out at its first move"
     with scenarios {
   at_home(() => {
-    first = launch(first_trail)
+    first = launch(on_first_trail)
     first.press(">>", ["Steps 2"])
     set_disk_fault(:stalled("/home/ann"))
-    second = Window.new(first_trail)
+    second = SimulatedGame.new(on_first_trail)
     wait(11s)
     set_disk_fault(:ok)
     second.press("", ["Steps 2"])
@@ -214,9 +209,9 @@ test "a second copy whose lock gets no answer in time is kept out at its first m
 
 test "a damaged logbook is left as it is, and play goes on" with scenarios {
   at_home(() => {
-    launch(first_trail).quit(par_keys)
+    launch(on_first_trail).quit(par_keys)
     write_file(logbook_path, "mule")
-    game = launch(first_trail, ["Steps 0", "Not saving: can't read the logbook"])
+    game = launch(on_first_trail, ["Steps 0", "Not saving: can't read the logbook"])
     expect not game.shows(["Best"])
     game.press(par_keys, ["Trail clear", "Not saving: can't read the logbook"])
     game.quit()
@@ -224,12 +219,18 @@ test "a damaged logbook is left as it is, and play goes on" with scenarios {
   })
 }
 
+// Its entry for this trail of level 1 comes from another puzzle. Returns the file's contents.
+fn write_ill_fitting_logbook(number: u32) -> List<u8> {
+  entry = Game.new(generate(:squeeze, 1)).entry()
+  contents =
+    logfile_format.encode(logbook_with(entry, TrailId { level: :meeting, number })).contents
+  write_file(logbook_path, contents)
+  contents
+}
+
 test "a logbook whose entry doesn't fit its trail is left as it is" with scenarios {
   at_home(() => {
-    trail = TrailId { level: :meeting, number: 1 }
-    entries = Map.of_pairs([(trail, Game.new(generate(:squeeze, 1)).entry())])
-    contents = logfile_format.encode(Logbook { entries, last_shown: trail }).contents
-    write_file(logbook_path, contents)
+    contents = write_ill_fitting_logbook(number: 1)
     launch("", ["Steps 0", "Not saving: can't read the logbook"]).quit(par_keys)
     expect read_file_bytes(logbook_path) == contents
   })
@@ -237,7 +238,7 @@ test "a logbook whose entry doesn't fit its trail is left as it is" with scenari
 
 test "what couldn't be written is saved by the next change, or by quitting" with scenarios {
   at_home(() => {
-    game = launch(first_trail)
+    game = launch(on_first_trail)
     game.press(">", ["Steps 1"])
     set_disk_fault(each(DiskFault.full, DiskFault.error))
     game.press(">", ["Steps 2", "Not saving: can't write the logbook"])
@@ -255,7 +256,7 @@ test "what couldn't be written is saved by the next change, or by quitting" with
 
 test "a disk that hangs doesn't hold up play, or quitting for ever" with scenarios {
   at_home(() => {
-    game = launch(first_trail)
+    game = launch(on_first_trail)
     game.press(">", ["Steps 1"])
     set_disk_fault(:stalled("/home/ann"))
     game.press(">", ["Steps 2"])
@@ -272,9 +273,9 @@ test "a disk that hangs doesn't hold up play, or quitting for ever" with scenari
 test "whatever fails during a save, the logbook opens with all that it held" with scenarios {
   set_time_limit(120s)
   at_home(() => {
-    launch(first_trail).quit("><{par_keys}r>")
+    launch(on_first_trail).quit("><{par_keys}r>")
     simulate(() => {
-      game = Window.new("")
+      game = SimulatedGame.new("")
       wait(1s)
       game.send(">")
       wait(1s)
@@ -290,7 +291,7 @@ test "XDG_STATE_HOME comes before the home folder, unless it's empty" with scena
   (setting, path) =
     each(("XDG_STATE_HOME=/state", "/state/mules/logbook"), ("XDG_STATE_HOME=", logbook_path))
   scenarios.run(main.main, autostart: false, settings: ["HOME=/home/ann", setting], () => {
-    launch(first_trail).quit(">")
+    launch(on_first_trail).quit(">")
     expect read_file_bytes(path) is not none
     expect (read_file_bytes(logbook_path) is none) == (path != logbook_path)
   })
@@ -298,7 +299,7 @@ test "XDG_STATE_HOME comes before the home folder, unless it's empty" with scena
 
 test "with no home folder, it says from the start that it can't write" with scenarios {
   scenarios.run(main.main, autostart: false, () => {
-    game = launch(first_trail, [cannot_write])
+    game = launch(on_first_trail, [cannot_write])
     game.press(">l", ["under way", cannot_write])
     game.quit()
     expect game.process.stderr() == "mules: can't write the logbook\n"
@@ -307,7 +308,7 @@ test "with no home folder, it says from the start that it can't write" with scen
 
 test "a struck-off trail is still gone the next day, until its first move" with scenarios {
   at_home(() => {
-    first = launch(first_trail)
+    first = launch(on_first_trail)
     first.press(">n", ["Trail 2\n"])
     first.press(">>n", ["Trail 3\n"])
     first.press(">>>l^xy\x1b", ["Trail 3\n", "Steps 3"])
@@ -324,7 +325,7 @@ test "a struck-off trail is still gone the next day, until its first move" with 
 
 test "u brings back nothing of a struck-off trail, which is still the last shown" with scenarios {
   at_home(() => {
-    first = launch(first_trail)
+    first = launch(on_first_trail)
     first.press(">>1<rlxy", ["No trails yet."])
     empty = first.screen()
     first.press("x", [empty])
@@ -341,8 +342,8 @@ test "u brings back nothing of a struck-off trail, which is still the last shown
 
 test "in a run that isn't saving, a trail is struck off for just that run" with scenarios {
   at_home(() => {
-    launch(first_trail).quit(">>")
-    unsaved = launch("--no-save {first_trail}")
+    launch(on_first_trail).quit(">>")
+    unsaved = launch("--no-save {on_first_trail}")
     unsaved.press(">lxy", ["No trails yet."])
     unsaved.quit()
     _ = launch("", ["Steps 2"])
@@ -351,7 +352,7 @@ test "in a run that isn't saving, a trail is struck off for just that run" with 
 
 test "striking off outlasts a kill or a power cut, and so do the trail's hints" with scenarios {
   at_home(() => {
-    killed = launch(first_trail)
+    killed = launch(on_first_trail)
     killed.press("h", ["Steps 1"])
     killed.press("lxy", ["No trails yet."])
     if each(true, false) { killed.process.signal(:kill) } else { scenarios.power_loss() }
@@ -363,7 +364,7 @@ test "striking off outlasts a kill or a power cut, and so do the trail's hints" 
 
 test "Ctrl-C quits at the question, and other control keys only take it away" with scenarios {
   at_home(() => {
-    game = launch(first_trail)
+    game = launch(on_first_trail)
     game.press(">>lx", ["Strike off level 1, trail 1?"])
     for key in ["\x0c", "\x1a"] {  // Ctrl-L and Ctrl-Z
       game.press(key, ["x strike off"])
@@ -378,7 +379,7 @@ test "Ctrl-C quits at the question, and other control keys only take it away" wi
 
 test "q quits at a question that a small window hides, and strikes nothing off" with scenarios {
   at_home(() => {
-    game = launch(first_trail)
+    game = launch(on_first_trail)
     game.press(">lx", ["Strike off level 1, trail 1?"])
     game.process.resize(79, 24)
     game.press("", ["Enlarge it"])
@@ -395,7 +396,7 @@ fn set_folder_writable(is_writable: Bool) {
 
 test "a clear that couldn't be written is saved with no key pressed" with scenarios {
   at_home(() => {
-    game = launch(first_trail)
+    game = launch(on_first_trail)
     game.press("><", ["Steps 2"])
     set_folder_writable(false)
     game.press(par_keys, ["Best 15 · Par 13", cannot_write])
@@ -410,7 +411,7 @@ test "a clear that couldn't be written is saved with no key pressed" with scenar
 
 test "striking off that couldn't be written is saved with the logbook still open" with scenarios {
   at_home(() => {
-    game = launch(first_trail)
+    game = launch(on_first_trail)
     game.press(">>", ["Steps 2"])
     set_disk_fault(:full)
     game.press("lxy", ["No trails yet.", cannot_write])
@@ -424,11 +425,11 @@ test "striking off that couldn't be written is saved with the logbook still open
 
 test "trying again never replaces a logbook from elsewhere" with scenarios {
   at_home(() => {
-    launch(first_trail).quit(">>>")
+    launch(on_first_trail).quit(">>>")
     other = read_file_bytes(logbook_path) else panic("it was saved")
     scenarios.remove_file(logbook_path)
 
-    game = launch(first_trail)
+    game = launch(on_first_trail)
     game.press(">", ["Steps 1"])
     write_file(logbook_path, other)
     game.press(">", ["Steps 2", cannot_write])
@@ -441,11 +442,13 @@ test "trying again never replaces a logbook from elsewhere" with scenarios {
 }
 
 // Returns whether the game has given the terminal back to the shell.
-fn Window.has_left_screen(self) -> Bool { @process.terminal_output().ends_with("\x1b[?1049l") }
+fn SimulatedGame.has_left_screen(self) -> Bool {
+  @process.terminal_output().ends_with("\x1b[?1049l")
+}
 
 // Presses Ctrl-Z after the keys, and returns how long the game took to suspend. A simulated process
 // would resume by itself, so it's stopped as soon as it has left the screen.
-fn Window.suspend(self, keys_before: Str = "") -> Duration {
+fn SimulatedGame.suspend(self, keys_before: Str = "") -> Duration {
   pressed = Clock.monotonic()
   @send("{keys_before}\x1a")
   while not @has_left_screen() {
@@ -459,7 +462,7 @@ fn Window.suspend(self, keys_before: Str = "") -> Duration {
 
 test "Ctrl-Z saves a quick clear before it suspends" with scenarios {
   at_home(() => {
-    game = launch(first_trail)
+    game = launch(on_first_trail)
     if each(true, false) {
       for key in par_keys.chars {
         game.send("{key}")
@@ -478,7 +481,7 @@ test "Ctrl-Z saves a quick clear before it suspends" with scenarios {
 
 test "Ctrl-Z suspends although the disk fails or hangs, and fg goes on trying" with scenarios {
   at_home(() => {
-    game = launch(first_trail)
+    game = launch(on_first_trail)
     game.press(">", ["Steps 1"])
     set_disk_fault(each(DiskFault.full, DiskFault.stalled("/home/ann")))
     _ = game.suspend(">")
@@ -494,10 +497,10 @@ test "Ctrl-Z suspends although the disk fails or hangs, and fg goes on trying" w
 
 test "Ctrl-Z suspends at once with nothing owed, or in a run that isn't saving" with scenarios {
   at_home(() => {
-    saving = launch(first_trail)
+    saving = launch(on_first_trail)
     saving.press(">", ["Steps 1"])
-    expect launch(first_trail, ["open in another window"]).suspend(">") < 50ms
-    expect launch("--no-save {first_trail}").suspend(">") < 50ms
+    expect launch(on_first_trail, ["open in another window"]).suspend(">") < 50ms
+    expect launch("--no-save {on_first_trail}").suspend(">") < 50ms
     changes = disk_changes()
     expect saving.suspend() < 50ms and disk_changes() == changes
   })
@@ -505,10 +508,8 @@ test "Ctrl-Z suspends at once with nothing owed, or in a run that isn't saving" 
 
 test "quitting doesn't call the logbook saved once damage has stopped the saving" with scenarios {
   at_home(() => {
-    trail = TrailId { level: :meeting, number: 2 }
-    entries = Map.of_pairs([(trail, Game.new(generate(:squeeze, 1)).entry())])
-    write_file(logbook_path, logfile_format.encode(Logbook { entries }).contents)
-    game = launch(first_trail)
+    _ = write_ill_fitting_logbook(number: 2)
+    game = launch(on_first_trail)
     Disk.draft_in_turn.answer_next(:failed(:denied))
     game.press(">", ["Steps 1"])
     is_damage_found = each(true, false)
@@ -535,12 +536,12 @@ type Turn =
 type Turns = List<Turn> where it.size <= 12
 
 // A player on the first trail, who counts the steps that the logbook ought to hold.
-type Sitting { game: Window, steps: Int = 0, breakdown: Breakdown? = none }
+type Sitting { game: SimulatedGame, steps: Int = 0, breakdown: Breakdown? = none }
 
 fn steps_on_disk() -> Int? {
   contents = try read_file_bytes(logbook_path)
   logbook = try bytes.try_decode<Logbook>(contents[4..])
-  logbook.entries.get(TrailId { level: :meeting, number: 1 })?.attempt.moves.size else 0
+  logbook.entries.get(first_trail)?.attempt.moves.size else 0
 }
 
 fn disk_changes() -> Int { main_host().edit_disk(disk => disk.changes_tried) }
@@ -645,7 +646,7 @@ fn Sitting.take_turn(edit self, turn: Turn) {
 
 fn sit(turns: [Turn]) {
   at_home(() => {
-    var sitting = Sitting { game: launch(first_trail) }
+    var sitting = Sitting { game: launch(on_first_trail) }
     for turn in turns { sitting.take_turn(turn) }
     sitting.rest()
   })

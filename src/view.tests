@@ -2,6 +2,7 @@
 import random
 import ./canyon { Move }
 import ./generator { generate }
+import ./helpers { no_way, par_keys, squeezed, stranding_keys, with_arrows }
 import ./level { Level }
 import ./logbook { Logbook, TrailId }
 
@@ -36,9 +37,7 @@ fn Player.screen(edit self) -> Text {
 
 // Returns the screen once any scouting is over. The arrow keys are written as < > ^ and v.
 fn Player.press(edit self, keys: Str) -> Text {
-  @session.send_keys(
-    keys.replace("<", "\x1b[D").replace(">", "\x1b[C").replace("^", "\x1b[A").replace("v", "\x1b[B")
-  )
+  @session.send_keys(with_arrows(keys))
   _ = @screen()
   while @session.next_timeout() is not none { @tick() }
   @screen()
@@ -383,9 +382,6 @@ test "the verdict counts the hints from an earlier visit" {
   expect back.contains("Steps 5")
 }
 
-// This clears level 1, trail 1 with Score 13.
-const par_keys = ">>>\t<v<<\t>>>><<"
-
 test "a best shows at the top, and outlasts undo, restart and a worse clear" {
   var player = Player.new(:meeting)
   expect not player.press("><").contains("Best")
@@ -405,12 +401,9 @@ test "a clear isn't unaided after a hint, even one that was undone or made the l
   expect player.screen().contains("Best 13") and player.game().bests.unaided is none
 }
 
-const no_way = "There's no way through from here. Undo, or restart."
-
-// Mae goes home at the last key, and Rosa can then never fetch her mule.
 fn stranded_player() -> Player {
   var player = Player.new(:squeeze, number: 5)
-  for key in ">>>1>^\t<<<1\t<v1>\t<>^1\t<>".chars {
+  for key in stranding_keys.trim_suffix(">").chars {
     if player.press("{key}").contains(no_way) { panic("there's still a way through") }
   }
 
@@ -588,8 +581,6 @@ test "new runs change no trail, and the bests are the lowest clears that were se
     expect game.bests.unaided?.points() == seen.unaided.min()
   }
 }
-
-fn squeezed(line: Str) -> Text { line.words().list().join(" ") }
 
 // The lines of the open logbook that are about a trail.
 fn Player.rows(edit self) -> List<Text> {
