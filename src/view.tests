@@ -1,75 +1,10 @@
 // A Session runs the view with no terminal.
 import random
-import ./canyon { Move }
-import ./generator { generate }
-import ./helpers { no_way, par_keys, squeezed, stranding_keys, with_arrows }
+import ./generator { Scout, generate }
+import ./helpers { no_way, par_keys }
 import ./level { Level }
 import ./logbook { Logbook, TrailId }
-
-type Player { app: App, session: ui.Session, trouble: Trouble? = none }
-
-// Its first trail is yet to be scouted.
-fn Player.scouting(
-  level: Level,
-  size: (Int, Int) = (80, 24),
-  number: u32 = 1,
-  logbook: Logbook = Logbook {},
-) -> Player {
-  Player { app: App.new(TrailId { level, number }, logbook), session: ui.Session.new(size) }
-}
-
-fn Player.new(
-  level: Level,
-  size: (Int, Int) = (80, 24),
-  number: u32 = 1,
-  logbook: Logbook = Logbook {},
-) -> Player {
-  var player = Player.scouting(level, size, number, logbook)
-  _ = player.press("")
-  player
-}
-
-fn Player.screen(edit self) -> Text {
-  @session
-    .render((edit provider) => with ui.View = edit provider { show(edit @app, @trouble) })
-    .text()
-}
-
-// Returns the screen once any scouting is over. The arrow keys are written as < > ^ and v.
-fn Player.press(edit self, keys: Str) -> Text {
-  @session.send_keys(with_arrows(keys))
-  _ = @screen()
-  while @session.next_timeout() is not none { @tick() }
-  @screen()
-}
-
-// Waits for each trail to show before it presses the next key.
-fn Player.press_slowly(edit self, keys: Str) -> Text {
-  for key in keys.chars { _ = @press("{key}") }
-  @screen()
-}
-
-// Doesn't wait for a trail to be scouted.
-fn Player.tap(edit self, keys: Str) -> Text {
-  @session.send_keys(keys)
-  @screen()
-}
-
-fn Player.tick(edit self) {
-  @session.advance(1s)
-  _ = @screen()
-}
-
-fn Player.game(self) -> Game { @app.tour.game() else panic("the trail has been scouted") }
-
-fn Player.make(edit self, move: Move) {
-  while @game().selected != move.handler { _ = @press("\t") }
-  _ = @press(match move.command {
-    :walk(way) => if way is :uphill { "<" } else { ">" }
-    :turn(lane) => if lane is :wall { "^" } else { "v" }
-    :untie(rope) => "{rope}"
-  })
-}
+import ./screen_tests/player { Player, smallest_window }
 
 test "it says that it's scouting, and then shows the trail" {
   var player = Player.scouting(:meeting)
@@ -184,13 +119,6 @@ test "a trail shows at once as it was left, and u still works" {
   expect player.press_slowly("+>").contains("Level 2")
   expect player.tap("-") == left
   expect player.press("u").contains(after_undo)
-}
-
-fn Player.trail(self) -> (Level, u32) { (@app.tour.here.level, @app.tour.here.number) }
-
-fn Player.shows(edit self, level: Level, number: u32, text: Str) -> Bool {
-  screen = @screen()
-  screen.contains("{level.title} · Trail {number}\n") and screen.contains(text)
 }
 
 test "p goes back through the trails that were left, and stops at the first" {
@@ -312,7 +240,7 @@ test "n lands on the next number that looks any different" {
 }
 
 test "the line of keys fits the smallest window, and lists p, - and l" {
-  var player = Player.new(:meeting, (min_columns, min_rows))
+  var player = Player.new(:meeting, smallest_window)
   screen = player.tap(each("", "h".repeat(13), "n"))
   expect screen.trim().replace("  ", " ").ends_with("n new p back + - level l log ? rules q quit")
 }
@@ -401,23 +329,8 @@ test "a clear isn't unaided after a hint, even one that was undone or made the l
   expect player.screen().contains("Best 13") and player.game().bests.unaided is none
 }
 
-fn stranded_player() -> Player {
-  var player = Player.new(:squeeze, number: 5)
-  for key in stranding_keys.trim_suffix(">").chars {
-    if player.press("{key}").contains(no_way) { panic("there's still a way through") }
-  }
-
-  _ = player.press(">")
-  player
-}
-
-fn Player.sees_in_red(edit self, text: Str) -> Bool {
-  frame = @session.render((edit provider) => with ui.View = edit provider { show(edit @app) })
-  frame.runs().any(row => row.any(run => run.text.contains(text) and run.style.color == :red))
-}
-
 test "a dead end is announced at once, and until it's undone" {
-  var player = stranded_player()
+  var player = Player.stranded()
   expect player.screen().contains("Steps 14 · Knots 3 · Score 29") and player.sees_in_red(no_way)
   expect player.game().hints == 0
   expect player.press("<").contains(no_way)
@@ -429,7 +342,7 @@ test "a dead end is announced at once, and until it's undone" {
 }
 
 test "a dead end outlasts hints and switches, and comes back with an undone restart" {
-  var player = stranded_player()
+  var player = Player.stranded()
   for key in "h<\th".chars {
     _ = player.press("{key}")
     expect player.sees_in_red(no_way) and player.game().hints == 0
@@ -440,7 +353,7 @@ test "a dead end outlasts hints and switches, and comes back with an undone rest
 }
 
 test "a refusal hides a dead end for just one key" {
-  var player = stranded_player()
+  var player = Player.stranded()
   expect player.press("9").contains("This string has no rope with that number.")
   expect player.press_slowly(each("<", "\t", "h", "+-", "np", "ru", "?q", "ll", "p", "x"))
     .contains(no_way)
@@ -453,7 +366,7 @@ test "a delivery that isn't known to be a dead end is still cheered" {
 }
 
 test "the rules fit the smallest window, and keys don't move anyone behind them" {
-  var player = Player.new(:meeting, (min_columns, min_rows))
+  var player = Player.new(:meeting, smallest_window)
   screen = player.press("?")
   expect wording.rules().lines().all(line => screen.contains(line))
   expect player.press(">\x1b").contains("Steps 0")
@@ -490,12 +403,6 @@ test "no keys or window size upset the view" (choices: List<u8>, columns: u8, ro
   expect player.screen() succeeds
 }
 
-// Starts another run on the trail last shown, with nothing but this one's logbook.
-fn Player.next_day(self) -> Player {
-  trail = @app.logbook.last_shown else panic("a trail has shown")
-  Player.new(trail.level, number: trail.number, logbook: @app.logbook.value)
-}
-
 test "a trail enters the logbook with its first move, and stays" {
   var player = Player.new(:meeting)
   _ = player.press("\t\t<9ur")
@@ -513,7 +420,7 @@ test "a trail that's left during scouting isn't the last shown, and keeps its en
   expect player.tap("-").contains("Scouting") and player.app.logbook.value == before
 
   // This leaves just as the scout has found the trail, which mustn't then turn up elsewhere.
-  var scout = generator.Scout.new(:meeting, 1)
+  var scout = Scout.new(:meeting, 1)
   loop {
     player.tick()
     if scout.try_next() is not none { break }
@@ -580,18 +487,6 @@ test "new runs change no trail, and the bests are the lowest clears that were se
     expect game.bests.overall?.points() == seen.clears.min()
     expect game.bests.unaided?.points() == seen.unaided.min()
   }
-}
-
-// The lines of the open logbook that are about a trail.
-fn Player.rows(edit self) -> List<Text> {
-  @screen().lines().map(line => squeezed(line)).filter(line => {
-    line.words().first()?.to_int() is not none and not line.contains("cleared")
-  })
-}
-
-fn Player.selected_row(edit self) -> Text {
-  frame = @session.render((edit provider) => with ui.View = edit provider { show(edit @app) })
-  squeezed(ui.highlighted_text(frame))
 }
 
 test "an empty logbook says so, and Esc, l or Enter closes it" {
@@ -662,7 +557,7 @@ test "a long logbook is in order, scrolls, and stops at its ends" {
     logbook.entries[TrailId { level: :meeting, number: number + 1 }] = player.game().entry()
   }
 
-  player = Player.new(:squeeze, (min_columns, min_rows), logbook: logbook)
+  player = Player.new(:squeeze, smallest_window, logbook: logbook)
   _ = player.press("l^\x1b[5~")
   expect player.selected_row().starts_with("1 1 ") and player.rows()[9].starts_with("1 10 ")
   _ = player.press("\x1b[6~\x1b[6~")
@@ -673,7 +568,7 @@ test "a long logbook is in order, scrolls, and stops at its ends" {
   expect player.selected_row() == "7 4294967295 13 - - 0 under way"
 
   // It opens with the current trail in view, however far down that is.
-  player = Player.scouting(:meeting, (80, 22), 700, logbook)
+  player = Player.scouting(:meeting, smallest_window, 700, logbook)
   _ = player.tap("l")
   expect player.selected_row().starts_with("1 700 ")
 }
@@ -686,7 +581,7 @@ fn lines_that_matter(screen: Str) -> List<Text> {
 }
 
 test "a notice is on every screen of the smallest window, and hides nothing" {
-  var player = Player.new(:meeting, (min_columns, min_rows))
+  var player = Player.new(:meeting, smallest_window)
   _ = player.press(">")
   plain = player.tap(each("", "9", "?", "l", "lx", "n", "h".repeat(12), "h".repeat(12) + "lx"))
   trouble = each(Trouble.all)
@@ -698,7 +593,7 @@ test "a notice is on every screen of the smallest window, and hides nothing" {
 
 test "a notice leaves room for a list of choices that takes two rows" {
   set_time_limit(120s)
-  var player = Player.new(:sorting, (min_columns, min_rows), number: 8)
+  var player = Player.new(:sorting, smallest_window, number: 8)
   plain = player.press(">")
   expect choices(player.game()).sum(run => run.text.char_count()) > min_columns
   player.trouble = :unwritable
@@ -706,14 +601,10 @@ test "a notice leaves room for a list of choices that takes two rows" {
     == lines_that_matter(plain) + ["{Trouble.unwritable.notice}"]
 }
 
-fn Player.last_line(edit self) -> Text {
-  squeezed(@screen().trim().lines().last() else panic("the screen isn't blank"))
-}
-
 const logbook_keys = "↑ ↓ pgup pgdn select enter go there x strike off esc l close q quit"
 
 test "x and y strike off the selected trail, and p still goes back through it" {
-  var player = Player.new(:meeting, (min_columns, min_rows))
+  var player = Player.new(:meeting, smallest_window)
   _ = player.press_slowly(">n>>n>>>l")
   rows = player.rows()
   expect rows.map(row => row[..4]) == ["1 1 ", "1 2 ", "1 3 "]
@@ -781,7 +672,7 @@ test "a question that a small window hides can't be answered" {
 }
 
 test "striking off the current trail clears its dead end and its selection" {
-  var player = stranded_player()
+  var player = Player.stranded()
   expect player.shows(:squeeze, 5, "Score 29") and player.screen().contains("Rosa:")
   expect player.screen().contains(no_way)
   screen = player.press("lxyl")
@@ -791,7 +682,7 @@ test "striking off the current trail clears its dead end and its selection" {
 
 test "a cleared trail stays, and the heading doesn't change when another goes" {
   heading = "1 trail cleared · 2 stars unaided"
-  var player = Player.new(:meeting, (min_columns, min_rows))
+  var player = Player.new(:meeting, smallest_window)
   before = player.press_slowly("><{par_keys}rn>l^")
   expect before.contains(heading) and player.rows().size == 2
   expect player.press("x").contains(heading)
@@ -826,7 +717,7 @@ test "the longest question fits, and a trail that's struck off as it's scouted s
   start = player.game()
   _ = player.press(">")
   logbook = player.app.logbook.value
-  player = Player.scouting(:meeting, (min_columns, min_rows), u32.max_value(), logbook)
+  player = Player.scouting(:meeting, smallest_window, u32.max_value(), logbook)
   _ = player.tap("lx")
   expect player.last_line() == "Strike off level 1, trail 4294967295? y yes, any other key no"
   expect player.tap("yl").contains("Scouting")
