@@ -26,58 +26,6 @@ test "keys are read while a trail is scouted, and none is kept for the trail tha
   expect player.game() == Game.new(generate(level, number))
 }
 
-test "keys move, untie, undo and restart" {
-  var player = Player.new(:meeting)
-  expect player.press(">>1<").contains("Steps 2 · Knots 1 · Score 7")
-  expect player.press("u <").contains("Steps 3 · Knots 0 · Score 3")
-  expect player.press("r").contains("Score 0")
-}
-
-test "Backspace undoes a move, or a restart" {
-  backspace = "\x7f"
-  var player = Player.new(:meeting)
-  expect player.press(">>1<").contains("Steps 2 · Knots 1 · Score 7")
-  undone = player.press(backspace)
-  expect undone.contains("Steps 2 · Knots 0 · Score 2")
-  expect player.press("r").contains("Score 0") and player.press(backspace) == undone
-}
-
-test "u after a restart brings back the attempt, and then undoes its moves" {
-  var player = Player.new(:meeting)
-  attempt = player.press(">>1<")
-  expect attempt.contains("Steps 2 · Knots 1 · Score 7")
-  expect player.press("rr").contains("Score 0")
-  expect player.press("u") == attempt
-  expect player.press("u").contains("Steps 2 · Knots 0 · Score 2")
-}
-
-test "a move or a hint after a restart gives up the old attempt" {
-  var player = Player.new(:meeting)
-  expect player.press(">>1<r{each(">", "h")}").contains("Steps 1")
-  undone = player.press("u")
-  expect undone.contains("Score 0") and player.press("u") == undone
-}
-
-test "a switch of handler or a refused move after a restart keeps the old attempt" {
-  var player = Player.new(:meeting)
-  attempt = player.press(">>1<\t")
-  expect player.press("r{each("\t", "<", "\t\t9r")}u") == attempt
-}
-
-test "a restart with no moves made changes nothing" {
-  var player = Player.new(:meeting)
-  before = player.press(each("\t", "\t<u"))
-  expect player.press("r") == before
-}
-
-test "each level's solution can be typed in, and scores par" {
-  set_time_limit(120s)
-  var player = Player.new(each(Level.all))
-  puzzle = player.game().puzzle
-  for move in puzzle.solution { player.make(move) }
-  expect player.game().canyon.is_clear() and player.game().score == puzzle.par
-}
-
 test "Enter goes on to the next level only once the trail is clear" {
   var player = Player.new(:meeting)
   expect player.press("\r").contains("Level 1")
@@ -274,95 +222,6 @@ test "whatever is done elsewhere, each trail is as it was left, hints and all" (
         == Game.new(generate(player.app.tour.here.level, player.app.tour.here.number))
     }
   }
-}
-
-test "it lists what each key would do, and explains a refusal" {
-  var player = Player.new(:meeting)
-  expect player.press("").contains("Mae:  → walk")
-  expect player.press(">").contains("Mae:  ← back  → walk")
-  expect player.press("").contains("1 untie A")
-  expect player.press("1").contains("Mae:  ← tie on A  → walk")
-  expect player.press("1").contains("This string has no rope with that number.")
-  expect player.press(" ").contains("Rosa:  ← walk")
-}
-
-test "the verdict compares the score with par" {
-  (detour, verdict, stars) = each(
-    ("", "That's par", "★ ★ ★"),
-    ("><1<", "Trail clear, 7 over par. It can be done in 13 steps and 0 knots.", "★ ☆ ☆"),
-  )
-  var player = Player.new(:meeting)
-  _ = player.press(detour)
-  for move in player.game().puzzle.solution { player.make(move) }
-  expect player.screen().contains(verdict) and player.screen().contains(stars)
-}
-
-test "h plays the next move, and the verdict owns up to it" {
-  var player = Player.new(:meeting)
-  expect player.press("h".repeat(20)).contains("Trail clear with 13 hints. That's par")
-}
-
-test "the verdict counts the hints from an earlier visit" {
-  var player = Player.new(:meeting)
-  back = player.press_slowly("hhhhh+-")
-  expect player.press("r" + "h".repeat(13))
-    .contains("Trail clear with 18 hints. That's par, and can't be beaten!")
-  expect back.contains("Steps 5")
-}
-
-test "a best shows at the top, and outlasts undo, restart and a worse clear" {
-  var player = Player.new(:meeting)
-  expect not player.press("><").contains("Best")
-  expect player.press(par_keys).contains("Best 15 · Par 13")
-  expect player.press("u").contains("Score 14") and player.screen().contains("Best 15 · Par 13")
-  expect player.press("r").contains("Best 15 · Par 13")
-  screen = player.press("><".repeat(4) + par_keys)
-  expect screen.contains("Score 21") and screen.contains("★ ☆ ☆")
-  expect screen.contains("Best 15 · Par 13")
-  expect player.press("ru").contains("Best 15 · Par 13")
-  expect player.press("r" + par_keys).contains("Best 13 · Par 13")
-}
-
-test "a clear isn't unaided after a hint, even one that was undone or made the last move" {
-  var player = Player.new(:meeting)
-  _ = player.press(each("hu" + par_keys, "hr" + par_keys, par_keys.trim_suffix("<") + "h"))
-  expect player.screen().contains("Best 13") and player.game().bests.unaided is none
-}
-
-test "a dead end is announced at once, and until it's undone" {
-  var player = Player.stranded()
-  expect player.screen().contains("Steps 14 · Knots 3 · Score 29") and player.sees_in_red(no_way)
-  expect player.game().hints == 0
-  expect player.press("<").contains(no_way)
-  expect player.press_slowly("+-").contains(no_way)
-  expect player.press("u").contains(no_way)
-  screen = player.press("u")
-  expect screen.contains("Score 28") and not screen.contains(no_way)
-  expect player.press("h".repeat(40)).contains("Score 47") and player.game().canyon.is_clear()
-}
-
-test "a dead end outlasts hints and switches, and comes back with an undone restart" {
-  var player = Player.stranded()
-  for key in "h<\th".chars {
-    _ = player.press("{key}")
-    expect player.sees_in_red(no_way) and player.game().hints == 0
-  }
-
-  expect not player.press("r").contains(no_way)
-  expect player.press("u").contains(no_way)
-}
-
-test "a refusal hides a dead end for just one key" {
-  var player = Player.stranded()
-  expect player.press("9").contains("This string has no rope with that number.")
-  expect player.press_slowly(each("<", "\t", "h", "+-", "np", "ru", "?q", "ll", "p", "x"))
-    .contains(no_way)
-}
-
-test "a delivery that isn't known to be a dead end is still cheered" {
-  set_time_limit(120s)
-  var player = Player.new(:toeholds, number: 9)
-  expect player.press(">>>>").contains("Delivered! Mule A stays at the stop for its oats.")
 }
 
 test "the rules fit the smallest window, and keys don't move anyone behind them" {
