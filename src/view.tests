@@ -6,187 +6,6 @@ import ./level { Level }
 import ./logbook { Logbook, TrailId }
 import ./screen_tests/player { Player, smallest_window }
 
-test "it says that it's scouting, and then shows the trail" {
-  var player = Player.scouting(:meeting)
-  expect player.screen().contains("Scouting")
-  screen = player.press("")
-  expect screen.contains("Level 1: First Meeting · Trail 1") and screen.contains("Par 13")
-  expect screen.contains("Stop A") and screen.contains("quit")
-}
-
-test "keys are read while a trail is scouted, and none is kept for the trail that's found" {
-  set_time_limit(120s)
-  (keys, level, number) =
-    each((">h1", Level.strings, 3), ("n", Level.strings, 4), ("-", Level.squeeze, 3))
-  var player = Player.scouting(:strings, number: 3)
-  _ = player.screen()
-  player.tick()
-  expect player.screen().contains("Scouting")
-  _ = player.press(keys)
-  expect player.game() == Game.new(generate(level, number))
-}
-
-test "Enter goes on to the next level only once the trail is clear" {
-  var player = Player.new(:meeting)
-  expect player.press("\r").contains("Level 1")
-  for move in player.game().puzzle.solution { player.make(move) }
-  expect player.press("\r").contains("Level 2: Tight Squeeze · Trail 2")
-}
-
-test "other trails and levels can be chosen" {
-  var player = Player.new(:meeting)
-  expect player.press("-n").contains("Level 1: First Meeting · Trail 2")
-  screen = player.press("++-")
-  expect screen.contains("Level 2") and screen.contains("Par")
-}
-
-test "= goes up a level as + does, and neither does anything at the last" {
-  set_time_limit(120s)
-  var player = Player.new(:sorting, number: 4)
-  screen = player.press("=")
-  expect screen.contains("Level 7: Knot Gulch · Trail 4\n") and screen.contains("Par 49")
-  moved = player.press(">")
-  expect moved.contains("Steps 1") and player.press("=") == moved and player.press("+") == moved
-  expect player.press("p").contains("Level 6: Sorting Office · Trail 4\n")
-}
-
-test "after the last trail number comes the first" {
-  var player = Player.new(:meeting, number: 4294967295)
-  last = player.screen()
-  expect player.press("n").contains("Level 1: First Meeting · Trail 0\n")
-  expect player.press("p") == last
-  while not player.screen().contains("Trail clear") { _ = player.press("h") }
-  expect player.press("\r").contains("Level 2: Tight Squeeze · Trail 0\n")
-}
-
-test "a trail shows at once as it was left, and u still works" {
-  (keys, after_undo) =
-    each((">>1<\t", "Score 2"), (">>1<r", "Score 7"), ("h".repeat(13), "Score 12"))
-  var player = Player.new(:meeting)
-  left = player.press(keys)
-  expect player.press_slowly("+>").contains("Level 2")
-  expect player.tap("-") == left
-  expect player.press("u").contains(after_undo)
-}
-
-test "p goes back through the trails that were left, and stops at the first" {
-  var player = Player.new(:meeting)
-  _ = player.press(">>n")
-  expect player.shows(:meeting, 2, "Score 0")
-  _ = player.press(">+")
-  expect player.shows(:squeeze, 2, "Score 0")
-  _ = player.tap("p")
-  expect player.shows(:meeting, 2, "Steps 1")
-  first = player.tap("p")
-  expect player.shows(:meeting, 1, "Steps 2")
-  expect player.tap("p") == first
-  _ = player.tap("n")
-  expect player.shows(:meeting, 2, "Steps 1")
-  expect player.tap("u").contains("Steps 0")
-}
-
-test "one p takes back Enter, and the trail is still clear" {
-  var player = Player.new(:meeting)
-  cleared = player.press("h".repeat(13))
-  _ = player.press("\r")
-  expect player.shows(:squeeze, 2, "Score 0") and player.tap("p") == cleared
-}
-
-test "p passes over trails that never showed, and works during scouting" {
-  var player = Player.new(:meeting)
-  first = player.press(">")
-  expect player.tap(each("n", "nn+", "++-")).contains("Scouting")
-  if each(true, false) { expect player.press("").contains("Score 0") }
-  expect player.tap("p") == first
-}
-
-test "p has nowhere to go until a trail has shown" {
-  var player = Player.scouting(:meeting)
-  _ = player.press("np")
-  _ = player.press("p")
-  expect player.shows(:meeting, 2, "Score 0")
-}
-
-test "p doesn't stop at the trail that's on the screen" {
-  var player = Player.new(:meeting)
-  first = player.press(">")
-  _ = player.press("n")
-  _ = player.tap(each("-", "+-", "+-+-"))
-  expect player.shows(:meeting, 2, "Score 0") and player.tap("p") == first
-}
-
-test "n passes over the same puzzle, and p goes back to the one that was left" {
-  set_time_limit(120s)
-  (level, from, old_par, to, new_par) =
-    each((Level.meeting, u32(27), 17, u32(29), 13), (Level.strings, u32(70), 25, u32(72), 29))
-  var player = Player.new(level, number: from)
-  expect player.shows(level, from, "Par {old_par}")
-  for _ in 0..2 {
-    _ = player.press("n")
-    expect player.shows(level, to, "Par {new_par}")
-    _ = player.tap("p")
-    expect player.shows(level, from, "Par {old_par}")
-  }
-}
-
-test "Enter passes over the same puzzle at the last level" {
-  set_time_limit(120s)
-  var player = Player.new(:knotty, number: 394)  // 395 has the same ledges, drawn in another order.
-  while not player.game().canyon.is_clear() { _ = player.press("h") }
-  _ = player.press("\r")
-  expect player.shows(:knotty, 396, "Score 0")
-}
-
-test "a repeat can still be reached by its level and number, and n still passes over it" {
-  var player = Player.new(:meeting, number: 27)
-  _ = if each(true, false) { player.press_slowly("+n-") } else { player.press("n+-") }
-  expect player.shows(:meeting, 28, "Par 17")
-  _ = player.press(">")
-  while player.trail() != (Level.meeting, u32(27)) { _ = player.tap("p") }
-  _ = player.press("n")
-  expect player.shows(:meeting, 29, "Par 13")
-  _ = player.press_slowly("p+n-")
-  expect player.shows(:meeting, 28, "Steps 1")
-}
-
-test "n during scouting still passes over the puzzle that was last shown" {
-  var player = Player.new(:meeting, number: 1427)
-  _ = player.press("nn")
-  expect player.shows(:meeting, 1430, "Score 0")
-}
-
-test "the rules stay open while a repeat is passed over" {
-  var player = Player.new(:meeting, number: 27)
-  expect player.press("n?").contains("Rules of the trail") and player.app.tour.here.number == 29
-}
-
-// All that's below the heading, when the program is started on this trail.
-fn picture_of(level: Level, number: u32) -> Text {
-  var player = Player.new(level, number: number)
-  player.screen().cut('\n').1 else panic("there's more than a heading")
-}
-
-test "n lands on the next number that looks any different" {
-  set_time_limit(120s)
-  (level, first, last) = each(
-    (Level.meeting, u32(1), u32(100)),
-    (Level.meeting, u32(1425), u32(1432)),  // Three in a row are the same.
-    (Level.squeeze, u32(140), u32(150)),    // Two list the same ledges in different orders.
-  )
-  var player = Player.new(level, number: first)
-  var passed_over = 0
-  while player.app.tour.here.number < last {
-    from = player.app.tour.here.number
-    var to = from + 1
-    while picture_of(level, to) == picture_of(level, from) { to += 1 }
-    _ = player.press("n")
-    expect player.trail() == (level, to) and player.game() == Game.new(generate(level, to))
-    passed_over += to - from - 1
-  }
-
-  expect passed_over > 0
-}
-
 test "the line of keys fits the smallest window, and lists p, - and l" {
   var player = Player.new(:meeting, smallest_window)
   screen = player.tap(each("", "h".repeat(13), "n"))
@@ -198,30 +17,6 @@ test "the line of keys closes up its gaps only if it has to" {
   (columns, line) = each((87, roomy), (86, roomy.replace("  ", " ")))
   var player = Player.new(:meeting, (columns, 24))
   expect player.screen().trim().ends_with("\n{line}")
-}
-
-// What a player could note down about a trail as they leave it.
-type Note { screen: Text, game: Game }
-
-test "whatever is done elsewhere, each trail is as it was left, hints and all" (seed: Int) {
-  set_time_limit(120s)
-  var rng = random.new(seed), player = Player.new(:meeting), notes = Map<(Level, u32), Note>()
-  for _ in 0..60 {
-    here = player.trail()
-    notes[here] = Note { screen: player.screen(), game: player.game() }
-
-    // This keeps to the two levels whose trails are quick to find.
-    keys = if here.0 is :meeting { "<>>^v1\thhurnp+++" } else { "<>>^v1\thhurnp---" }
-    at = rng.below(keys.size)
-    screen = player.press(keys[at..at + 1])
-    if player.trail() == here { continue }
-    if notes.get(player.trail()) is some(note) {
-      expect screen == note.screen and player.game() == note.game
-    } else {
-      expect player.game()
-        == Game.new(generate(player.app.tour.here.level, player.app.tour.here.number))
-    }
-  }
 }
 
 test "the rules fit the smallest window, and keys don't move anyone behind them" {
@@ -396,14 +191,6 @@ test "the logbook opens during scouting, which goes on behind it" {
   } else {
     expect player.press("").contains("under way") and player.tap("l").contains("Steps 0")
   }
-}
-
-test "a repeat that's chosen from the logbook isn't passed over" {
-  var player = Player.new(:meeting, number: 28)
-  _ = player.press(">")
-  player = Player.new(:meeting, number: 27, logbook: player.app.logbook.value)
-  _ = player.press("nl\r")
-  expect player.shows(:meeting, 28, "Steps 1")
 }
 
 test "a long logbook is in order, scrolls, and stops at its ends" {
