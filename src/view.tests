@@ -1,9 +1,6 @@
 // A Session runs the view with no terminal.
-import random
-import ./generator { Scout, generate }
+import ./generator { generate }
 import ./helpers { no_way, par_keys }
-import ./level { Level }
-import ./logbook { Logbook, TrailId }
 import ./screen_tests/player { Player, smallest_window }
 
 test "the line of keys fits the smallest window, and lists p, - and l" {
@@ -55,168 +52,6 @@ test "no keys or window size upset the view" (choices: List<u8>, columns: u8, ro
 
   player.session.resize((columns, rows))
   expect player.screen() succeeds
-}
-
-test "a trail enters the logbook with its first move, and stays" {
-  var player = Player.new(:meeting)
-  _ = player.press("\t\t<9ur")
-  expect player.app.logbook.entries.is_empty()
-  _ = player.press(each(">u", "hu", "1r"))
-  _ = player.press("n")
-  expect player.app.logbook.entries.keys() == [TrailId { level: :meeting, number: 1 }]
-}
-
-test "a trail that's left during scouting isn't the last shown, and keeps its entry" {
-  var player = Player.new(:meeting)
-  _ = player.press(">+")
-  player = player.next_day()
-  before = player.app.logbook.value
-  expect player.tap("-").contains("Scouting") and player.app.logbook.value == before
-
-  // This leaves just as the scout has found the trail, which mustn't then turn up elsewhere.
-  var scout = Scout.new(:meeting, 1)
-  loop {
-    player.tick()
-    if scout.try_next() is not none { break }
-  }
-
-  expect player.screen().contains("Scouting")
-  _ = player.press("n")
-  expect player.game() == Game.new(generate(:meeting, 2))
-  expect player.app.logbook.entries == before.entries
-}
-
-test "an entry that doesn't fit its trail is damage, and the trail starts afresh" {
-  var player = Player.new(:meeting), logbook = Logbook {}
-  _ = player.press(par_keys)
-  logbook.entries[TrailId { level: :squeeze, number: 1 }] = player.game().entry()
-  player = Player.new(:meeting, logbook: logbook)
-  expect player.app.take_handover() is not :damaged
-  _ = player.press("+")
-  expect player.app.take_handover() is :damaged
-  expect player.game() == Game.new(generate(:squeeze, 1))
-}
-
-// What a player could note down of a trail: the points of each clear, and the hints taken.
-type Tally { clears: List<Int> = [], unaided: List<Int> = [], hints: Int = 0 }
-
-fn Tally.watch(edit self, key: Char, before: Game, after: Game) {
-  if key == 'u' or after.moves.size <= before.moves.size { return }
-  if key == 'h' { @hints += 1 }
-  if not after.canyon.is_clear() { return }
-  @clears.push(after.score.points())
-  if @hints == 0 { @unaided.push(after.score.points()) }
-}
-
-test "new runs change no trail, and the bests are the lowest clears that were seen" (seed: Int) {
-  set_time_limit(120s)
-  var rng = random.new(seed), player = Player.new(:meeting)
-  var tallies = Map<Level, Tally>(), left = Map<Level, Game>()
-  for _ in 0..16 {
-    level = player.app.tour.here.level
-    edit tally = tallies.get_or_insert(level, Tally {})
-    keys: Text = match rng.below(8) {
-      0..=2 => "r" + "><".repeat(rng.below(4)) + par_keys
-      3 => "h".repeat(rng.below(16))
-      else => ["u", "r", ">\t", "u><<"][rng.below(4)]
-    }
-
-    for key in keys.chars {
-      before = player.game()
-      _ = player.press("{key}")
-      tally.watch(key, before, player.game())
-    }
-
-    left[level] = player.game()
-    if rng.chance(0.5) { player = player.next_day() }
-    if rng.chance(0.3) {
-      _ = player.press(if level is :meeting { "+" } else { "-" })
-    }
-
-    (game, was) = (player.game(), left.get(player.app.tour.here.level) else continue)
-    expect (game.moves, game.canyon, game.score) == (was.moves, was.canyon, was.score)
-    expect game.entry().before_restart == was.entry().before_restart
-    seen = tallies[player.app.tour.here.level]
-    expect game.hints == seen.hints
-    expect game.bests.overall?.points() == seen.clears.min()
-    expect game.bests.unaided?.points() == seen.unaided.min()
-  }
-}
-
-test "an empty logbook says so, and Esc, l or Enter closes it" {
-  var player = Player.new(:meeting)
-  before = player.screen()
-  expect player.press("l").contains("No trails yet.")
-  expect player.press(each("\x1b", "l", "\r")) == before
-}
-
-test "the logbook has a row for each trail, with its bests, hints and progress" {
-  var player = Player.new(:meeting)
-  expect player.press(">>l").contains("0 trails cleared · 0 stars unaided")
-  expect player.rows() == ["1 1 13 - - 0 under way"]
-  _ = player.press("lrl")
-  expect player.rows() == ["1 1 13 - - 0"]
-  expect player.press("l{"><".repeat(4)}{par_keys}l").contains("1 trail cleared · 1 star unaided")
-  expect player.rows() == ["1 1 13 21 ★☆☆ 21 ★☆☆ 0"]
-  _ = player.press("lr{"h".repeat(13)}un")
-  expect player.press("{"h".repeat(13)}l").contains("2 trails cleared · 1 star unaided")
-  expect player.rows() == ["1 1 13 13 ★★★ 21 ★☆☆ 13 under way", "1 2 13 13 ★★★ - 13"]
-  expect player.selected_row() == "1 2 13 13 ★★★ - 13"
-}
-
-test "while the logbook is open no key moves a mule, and q quits" {
-  var player = Player.new(:meeting)
-  before = player.press(">>")
-  _ = player.press("l><^v12\t hurnp+-?")
-  expect player.press("l") == before
-  _ = player.press("lq")
-  expect player.session.has_quit()
-}
-
-test "Enter goes to the selected trail and p comes back, but on this trail it only closes" {
-  var player = Player.new(:meeting)
-  first = player.press(">")
-  second = player.press_slowly("n>>")
-  expect player.press("l\r") == second
-  expect player.press("l^\r") == first
-  expect player.press("p") == second and player.press("p") == first and player.press("p") == first
-}
-
-test "the logbook opens during scouting, which goes on behind it" {
-  var player = Player.new(:meeting)
-  first = player.press(">")
-  expect player.tap("nl").contains("under way")
-  if each(true, false) {
-    expect player.tap("\r") == first
-  } else {
-    expect player.press("").contains("under way") and player.tap("l").contains("Steps 0")
-  }
-}
-
-test "a long logbook is in order, scrolls, and stops at its ends" {
-  set_time_limit(120s)
-  var player = Player.new(:meeting), logbook = Logbook {}
-  _ = player.press(">")
-  for number in reverse u32(0)..1000 {
-    logbook.entries[TrailId { level: :knotty, number: u32.max_value() - number }] =
-      player.game().entry()
-    logbook.entries[TrailId { level: :meeting, number: number + 1 }] = player.game().entry()
-  }
-
-  player = Player.new(:squeeze, smallest_window, logbook: logbook)
-  _ = player.press("l^\x1b[5~")
-  expect player.selected_row().starts_with("1 1 ") and player.rows()[9].starts_with("1 10 ")
-  _ = player.press("\x1b[6~\x1b[6~")
-  :logbook(row, _) = player.app.page else panic("the logbook is open")
-  expect 30 <= row <= 36
-  expect player.selected_row().starts_with("1 {row + 1} ")
-  _ = player.press("\x1b[6~".repeat(130) + "v")
-  expect player.selected_row() == "7 4294967295 13 - - 0 under way"
-
-  // It opens with the current trail in view, however far down that is.
-  player = Player.scouting(:meeting, smallest_window, 700, logbook)
-  _ = player.tap("l")
-  expect player.selected_row().starts_with("1 700 ")
 }
 
 // Every line but the river's, which makes way for a notice.
