@@ -1,68 +1,16 @@
 // These run the real main on a simulated machine, as several copies in turn or at once.
 import bytes
-import file_details
 import io
 import sim
-import extra/tui
 import server/scenarios {
-  DiskFault, HostProcess, becomes_true, main_host, read_file, read_file_bytes, set_disk_fault,
-  start_command, wait, write_file,
+  DiskFault, becomes_true, main_host, read_file, read_file_bytes, set_disk_fault, wait, write_file,
 }
-import ./game { Game }
-import ./generator { generate }
-import ./helpers {
-  first_trail, logbook_with, no_way, par_keys, squeezed, stranding_keys, with_arrows,
-}
-import ./logbook { TrailId }
-import ./logfile_format
+import ./helpers { first_trail, no_way, par_keys, stranding_keys }
+import ./logbook { Logbook }
 import ./main
-
-const logbook_path = "/home/ann/.local/state/mules/logbook"
-const cannot_write = "Not saving: can't write the logbook"
-const on_first_trail = "--level 1 --trail 1"
-
-fn at_home(story: fn()) {
-  scenarios.run(main.main, autostart: false, settings: ["HOME=/home/ann"], story)
-}
-
-// One copy of the game, on a terminal of its own.
-type SimulatedGame { process: HostProcess }
-
-fn SimulatedGame.new(arguments: Str) -> SimulatedGame {
-  SimulatedGame { process: start_command(arguments, has_terminal: true) }
-}
-
-// Runs of spaces are closed up, so that a row of the logbook is easy to write.
-fn SimulatedGame.screen(self) -> Text {
-  var pane = tui.Pane.new(80, 24, 0)
-  _ = pane.push(@process.terminal_output().bytes)
-  pane.frame(0).text().lines().map(line => squeezed(line) + "\n").join("")
-}
-
-fn SimulatedGame.shows(self, texts: [Str]) -> Bool {
-  screen = @screen()
-  texts.all(text => screen.contains(text))
-}
-
-fn SimulatedGame.send(self, keys: Str) { @process.type_text(with_arrows(keys)) }
-
-// Types the keys, and expects the screen to show all of the texts a second later.
-fn SimulatedGame.press(self, keys: Str, texts: [Str]) {
-  @send(keys)
-  wait(1s)
-  for text in texts { expect @screen().contains(text) }
-}
-
-fn SimulatedGame.quit(self, keys_before: Str = "") {
-  @send("{keys_before}q")
-  expect @process.wait_for_exit(1s) == 0
-}
-
-fn launch(arguments: Str, texts: [Str] = []) -> SimulatedGame {
-  game = SimulatedGame.new(arguments)
-  game.press("", texts)
-  expect game.shows(["Steps"])
-  game
+import ./program_tests/machine {
+  SimulatedGame, at_home, cannot_write, disk_changes, launch, logbook_path, on_first_trail,
+  set_folder_writable, write_ill_fitting_logbook,
 }
 
 test "a restarted attempt is there the next day, and the way back isn't" with scenarios {
@@ -217,15 +165,6 @@ test "a damaged logbook is left as it is, and play goes on" with scenarios {
     game.quit()
     expect read_file(logbook_path) == "mule"
   })
-}
-
-// Its entry for this trail of level 1 comes from another puzzle. Returns the file's contents.
-fn write_ill_fitting_logbook(number: u32) -> List<u8> {
-  entry = Game.new(generate(:squeeze, 1)).entry()
-  contents =
-    logfile_format.encode(logbook_with(entry, TrailId { level: :meeting, number })).contents
-  write_file(logbook_path, contents)
-  contents
 }
 
 test "a logbook whose entry doesn't fit its trail is left as it is" with scenarios {
@@ -389,11 +328,6 @@ test "q quits at a question that a small window hides, and strikes nothing off" 
   })
 }
 
-fn set_folder_writable(is_writable: Bool) {
-  mode = if is_writable { 0o755 } else { 0o555 }
-  main_host().run_function(() => file_details.chmod("/home/ann/.local/state/mules", mode))
-}
-
 test "a clear that couldn't be written is saved with no key pressed" with scenarios {
   at_home(() => {
     game = launch(on_first_trail)
@@ -439,25 +373,6 @@ test "trying again never replaces a logbook from elsewhere" with scenarios {
     expect game.process.stderr() == "mules: can't write the logbook\n"
     _ = launch("", ["Steps 3"])
   })
-}
-
-// Returns whether the game has given the terminal back to the shell.
-fn SimulatedGame.has_left_screen(self) -> Bool {
-  @process.terminal_output().ends_with("\x1b[?1049l")
-}
-
-// Presses Ctrl-Z after the keys, and returns how long the game took to suspend. A simulated process
-// would resume by itself, so it's stopped as soon as it has left the screen.
-fn SimulatedGame.suspend(self, keys_before: Str = "") -> Duration {
-  pressed = Clock.monotonic()
-  @send("{keys_before}\x1a")
-  while not @has_left_screen() {
-    expect Clock.monotonic() - pressed < 2s
-    wait(5ms)
-  }
-
-  @process.signal(:stop)
-  Clock.monotonic() - pressed
 }
 
 test "Ctrl-Z saves a quick clear before it suspends" with scenarios {
@@ -543,8 +458,6 @@ fn steps_on_disk() -> Int? {
   logbook = try bytes.try_decode<Logbook>(contents[4..])
   logbook.entries.get(first_trail)?.attempt.moves.size else 0
 }
-
-fn disk_changes() -> Int { main_host().edit_disk(disk => disk.changes_tried) }
 
 fn Sitting.move(edit self) {
   @game.send(if @steps % 2 == 0 { ">" } else { "<" })
