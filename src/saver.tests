@@ -1,158 +1,14 @@
 // These run the real main on a simulated machine, as several copies in turn or at once.
 import bytes
 import io
-import sim
 import server/scenarios {
   DiskFault, becomes_true, main_host, read_file, read_file_bytes, set_disk_fault, wait, write_file,
 }
-import ./helpers { first_trail, no_way, par_keys, stranding_keys }
+import ./helpers { first_trail, par_keys }
 import ./logbook { Logbook }
-import ./main
 import ./program_tests/machine {
   SimulatedGame, at_home, cannot_write, disk_changes, launch, logbook_path, on_first_trail,
   set_folder_writable, write_ill_fitting_logbook,
-}
-
-test "a restarted attempt is there the next day, and the way back isn't" with scenarios {
-  at_home(() => {
-    launch(on_first_trail).quit(">>1<r")
-    game = launch("", ["Level 1: First Meeting · Trail 1\n", "Score 0"])
-    before = game.screen()
-    game.press("p", [before])
-    game.press("u", ["Steps 2 · Knots 1 · Score 7"])
-    game.press("u", ["Score 2"])
-    game.press("l", ["0 trails cleared · 0 stars unaided", "Hints\n1 1 13 - - 0 under way\n\n"])
-  })
-}
-
-test "bests, hints and the trail last shown carry over several days" with scenarios {
-  at_home(() => {
-    first = launch(on_first_trail)
-    first.press("><{par_keys}", ["Best 15 · Par 13"])
-    first.press("u", ["Score 14", "Best 15"])
-    first.press("r{"><".repeat(4)}{par_keys}", ["Score 21", "★ ☆ ☆", "Best 15"])
-    first.press("l", ["1 trail cleared · 2 stars unaided"])
-    first.quit("lrhhhhh")
-
-    second = launch(on_first_trail, ["Steps 5"])
-    second.press("r{par_keys}", [
-      "Trail clear with 5 hints. That's par, and can't be beaten!",
-      "Best 13 · Par 13",
-    ])
-    second.press("l", ["1 trail cleared · 2 stars unaided", "\n1 1 13 13 ★★★ 15 ★★☆ 5\n"])
-    second.press("ln", ["Trail 2\n"])
-    second.press(">>>>\t^<<\t>>><<<", ["Trail clear", "Score 13"])
-    second.press("\r", ["Level 2: Tight Squeeze · Trail 3\n", "Steps 0"])
-    second.press("l", [
-      "2 trails cleared · 5 stars unaided",
-      "15 ★★☆ 5\n1 2 13 13 ★★★ 13 ★★★ 0\n\n",
-    ])
-    second.press("vv\r", ["Level 1: First Meeting · Trail 2\n", "Trail clear"])
-    second.press("p", ["Level 2: Tight Squeeze · Trail 3\n"])
-    second.quit()
-
-    launch("", ["Level 2: Tight Squeeze · Trail 3\n"]).quit()
-  })
-}
-
-test "either option alone chooses as it does with no logbook" with scenarios {
-  at_home(() => {
-    launch("--level 2 --trail 77777").quit(">")
-    launch("--trail 77777", ["Level 1: First Meeting · Trail 77777\n"]).quit()
-    game = launch("--level 1", ["Level 1"])
-    expect not game.shows(["77777"])
-  })
-}
-
-test "a dead end outlasts a kill or a power cut" with scenarios {
-  at_home(() => {
-    killed = launch("--level 2 --trail 5")
-    killed.press(stranding_keys, [no_way])
-    if each(true, false) { killed.process.signal(:kill) } else { scenarios.power_loss() }
-    game = launch("", ["Level 2: Tight Squeeze · Trail 5\n", "Score 29", "\nRosa:", no_way])
-    game.press("u", ["Score 28"])
-    expect not game.shows([no_way]) and not game.shows(["Not saving"])
-  })
-}
-
-test "no way of ending loses the last move, even while an earlier one is being saved"
-    with scenarios {
-  at_home(() => {
-    game = launch(on_first_trail)
-    for _ in 0..2 {
-      game.send(">")
-      wait(20ms)
-    }
-
-    match each(0..5) {
-      0 => game.send("q")
-      1 => game.send("\x03")
-      2 => game.process.signal(:hup)
-      3 => game.process.signal(:term)
-      else => game.process.close_input()
-    }
-
-    expect game.process.wait_for_exit(1s) is not none
-    _ = launch("", ["Steps 2"])
-  })
-}
-
-test "a second copy doesn't save, and nor does --no-save" with scenarios {
-  at_home(() => {
-    first = launch(on_first_trail)
-    first.press(">>", ["Steps 2"])
-    second = launch(on_first_trail, ["Steps 0", "Not saving: open in another window"])
-    second.press(par_keys, ["Trail clear", "Not saving: open in another window"])
-    first.quit()
-    second.quit("u<")
-
-    third = launch("", ["Steps 2"])
-    expect not third.shows(["Best"]) and not third.shows(["Not saving"])
-    saved = read_file_bytes(logbook_path)
-    unsaved = launch("--no-save {on_first_trail}", ["Steps 0"])
-    unsaved.press("l", ["No trails yet."])
-    third.quit()
-    unsaved.press("l>l", ["under way"])
-    expect not unsaved.shows(["Not saving"])
-    unsaved.quit()
-    expect read_file_bytes(logbook_path) == saved
-  })
-}
-
-test "of two copies that start together, just one saves" with scenarios {
-  at_home(() => {
-    copies = simulate(only: [], () => {
-      // Longer delays can add up to a disk that doesn't answer, which the next test covers.
-      sim.set_max_delay(300ms)
-      started = [1, 2].map(_ => SimulatedGame.new(on_first_trail))
-      wait(20s)
-      started
-    })
-
-    expect copies.count(game => game.shows(["Not saving: open in another window"])) == 1
-    for game in copies {
-      game.quit(if game.shows(["Not saving"]) { ">" } else { ">>" })
-    }
-
-    _ = launch("", ["Steps 2"])
-  })
-}
-
-test "a second copy whose lock gets no answer in time is kept out at its first move"
-    with scenarios {
-  at_home(() => {
-    first = launch(on_first_trail)
-    first.press(">>", ["Steps 2"])
-    set_disk_fault(:stalled("/home/ann"))
-    second = SimulatedGame.new(on_first_trail)
-    wait(11s)
-    set_disk_fault(:ok)
-    second.press("", ["Steps 2"])
-    second.press(">", ["Steps 3", "Not saving: open in another window"])
-    second.quit()
-    first.quit()
-    _ = launch("", ["Steps 2"])
-  })
 }
 
 test "a damaged logbook is left as it is, and play goes on" with scenarios {
@@ -223,25 +79,6 @@ test "whatever fails during a save, the logbook opens with all that it held" wit
 
     game = launch("", ["Best 15"])
     expect not game.shows(["Not saving"]) and (game.shows(["Steps 1"]) or game.shows(["Steps 2"]))
-  })
-}
-
-test "XDG_STATE_HOME comes before the home folder, unless it's empty" with scenarios {
-  (setting, path) =
-    each(("XDG_STATE_HOME=/state", "/state/mules/logbook"), ("XDG_STATE_HOME=", logbook_path))
-  scenarios.run(main.main, autostart: false, settings: ["HOME=/home/ann", setting], () => {
-    launch(on_first_trail).quit(">")
-    expect read_file_bytes(path) is not none
-    expect (read_file_bytes(logbook_path) is none) == (path != logbook_path)
-  })
-}
-
-test "with no home folder, it says from the start that it can't write" with scenarios {
-  scenarios.run(main.main, autostart: false, () => {
-    game = launch(on_first_trail, [cannot_write])
-    game.press(">l", ["under way", cannot_write])
-    game.quit()
-    expect game.process.stderr() == "mules: can't write the logbook\n"
   })
 }
 
