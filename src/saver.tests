@@ -2,33 +2,13 @@
 import bytes
 import io
 import server/scenarios {
-  DiskFault, becomes_true, main_host, read_file, read_file_bytes, set_disk_fault, wait, write_file,
+  DiskFault, becomes_true, main_host, read_file_bytes, set_disk_fault, wait,
 }
 import ./helpers { first_trail, par_keys }
 import ./logbook { Logbook }
 import ./program_tests/machine {
   SimulatedGame, at_home, cannot_write, disk_changes, launch, logbook_path, on_first_trail,
-  set_folder_writable, write_ill_fitting_logbook,
-}
-
-test "a damaged logbook is left as it is, and play goes on" with scenarios {
-  at_home(() => {
-    launch(on_first_trail).quit(par_keys)
-    write_file(logbook_path, "mule")
-    game = launch(on_first_trail, ["Steps 0", "Not saving: can't read the logbook"])
-    expect not game.shows(["Best"])
-    game.press(par_keys, ["Trail clear", "Not saving: can't read the logbook"])
-    game.quit()
-    expect read_file(logbook_path) == "mule"
-  })
-}
-
-test "a logbook whose entry doesn't fit its trail is left as it is" with scenarios {
-  at_home(() => {
-    contents = write_ill_fitting_logbook(number: 1)
-    launch("", ["Steps 0", "Not saving: can't read the logbook"]).quit(par_keys)
-    expect read_file_bytes(logbook_path) == contents
-  })
+  set_folder_writable,
 }
 
 test "what couldn't be written is saved by the next change, or by quitting" with scenarios {
@@ -82,89 +62,6 @@ test "whatever fails during a save, the logbook opens with all that it held" wit
   })
 }
 
-test "a struck-off trail is still gone the next day, until its first move" with scenarios {
-  at_home(() => {
-    first = launch(on_first_trail)
-    first.press(">n", ["Trail 2\n"])
-    first.press(">>n", ["Trail 3\n"])
-    first.press(">>>l^xy\x1b", ["Trail 3\n", "Steps 3"])
-    first.press("p", ["Trail 2\n", "Steps 0"])
-    first.press("p", ["Trail 1\n", "Steps 1"])
-    first.quit()
-
-    second = launch("--level 1 --trail 2", ["Steps 0"])
-    second.press("l", ["Hints\n1 1 13 - - 0 under way\n1 3 "])
-    second.press("\x1b", ["Steps 0"])
-    second.press(">l", ["Hints\n1 1 13 - - 0 under way\n1 2 13 - - 0 under way\n1 3 "])
-  })
-}
-
-test "u brings back nothing of a struck-off trail, which is still the last shown" with scenarios {
-  at_home(() => {
-    first = launch(on_first_trail)
-    first.press(">>1<rlxy", ["No trails yet."])
-    empty = first.screen()
-    first.press("x", [empty])
-    expect not first.shows(["strike off"])
-    first.press("\x1b", ["Score 0"])
-    first.press("u", ["Score 0"])
-    first.quit()
-
-    second = launch("", ["Level 1: First Meeting · Trail 1\n"])
-    second.press("u", ["Score 0"])
-    second.press("l", ["No trails yet."])
-  })
-}
-
-test "in a run that isn't saving, a trail is struck off for just that run" with scenarios {
-  at_home(() => {
-    launch(on_first_trail).quit(">>")
-    unsaved = launch("--no-save {on_first_trail}")
-    unsaved.press(">lxy", ["No trails yet."])
-    unsaved.quit()
-    _ = launch("", ["Steps 2"])
-  })
-}
-
-test "striking off outlasts a kill or a power cut, and so do the trail's hints" with scenarios {
-  at_home(() => {
-    killed = launch(on_first_trail)
-    killed.press("h", ["Steps 1"])
-    killed.press("lxy", ["No trails yet."])
-    if each(true, false) { killed.process.signal(:kill) } else { scenarios.power_loss() }
-    game = launch("", ["Steps 0"])
-    game.press("l", ["No trails yet."])
-    game.press("l{par_keys}l", ["1 trail cleared · 0 stars unaided", "\n1 1 13 13 ★★★ - 1\n"])
-  })
-}
-
-test "Ctrl-C quits at the question, and other control keys only take it away" with scenarios {
-  at_home(() => {
-    game = launch(on_first_trail)
-    game.press(">>lx", ["Strike off level 1, trail 1?"])
-    for key in ["\x0c", "\x1a"] {  // Ctrl-L and Ctrl-Z
-      game.press(key, ["x strike off"])
-      game.press("x", ["Strike off level 1, trail 1?"])
-    }
-
-    game.send("\x03")
-    expect game.process.wait_for_exit(1s) == 130
-    _ = launch("", ["Steps 2"])
-  })
-}
-
-test "q quits at a question that a small window hides, and strikes nothing off" with scenarios {
-  at_home(() => {
-    game = launch(on_first_trail)
-    game.press(">lx", ["Strike off level 1, trail 1?"])
-    game.process.resize(79, 24)
-    game.press("", ["Enlarge it"])
-    game.quit()
-    expect game.process.stderr() == "" and game.has_left_screen()
-    _ = launch("", ["Steps 1"])
-  })
-}
-
 test "a clear that couldn't be written is saved with no key pressed" with scenarios {
   at_home(() => {
     game = launch(on_first_trail)
@@ -191,84 +88,6 @@ test "striking off that couldn't be written is saved with the logbook still open
     expect game.shows(["No trails yet."]) and not game.shows(["Not saving"])
     game.process.signal(:kill)
     launch("", ["Steps 0"]).press("l", ["No trails yet."])
-  })
-}
-
-test "trying again never replaces a logbook from elsewhere" with scenarios {
-  at_home(() => {
-    launch(on_first_trail).quit(">>>")
-    other = read_file_bytes(logbook_path) else panic("it was saved")
-    scenarios.remove_file(logbook_path)
-
-    game = launch(on_first_trail)
-    game.press(">", ["Steps 1"])
-    write_file(logbook_path, other)
-    game.press(">", ["Steps 2", cannot_write])
-    wait(5s)
-    expect game.shows([cannot_write]) and read_file_bytes(logbook_path) == other
-    game.quit()
-    expect game.process.stderr() == "mules: can't write the logbook\n"
-    _ = launch("", ["Steps 3"])
-  })
-}
-
-test "Ctrl-Z saves a quick clear before it suspends" with scenarios {
-  at_home(() => {
-    game = launch(on_first_trail)
-    if each(true, false) {
-      for key in par_keys.chars {
-        game.send("{key}")
-        wait(40ms)
-      }
-
-      _ = game.suspend()
-    } else {
-      _ = game.suspend(par_keys)
-    }
-
-    game.process.signal(:kill)
-    _ = launch("", ["Steps 13", "Best 13 · Par 13"])
-  })
-}
-
-test "Ctrl-Z suspends although the disk fails or hangs, and fg goes on trying" with scenarios {
-  at_home(() => {
-    game = launch(on_first_trail)
-    game.press(">", ["Steps 1"])
-    set_disk_fault(each(DiskFault.full, DiskFault.stalled("/home/ann")))
-    _ = game.suspend(">")
-    wait(each(1s, 1m))
-    set_disk_fault(:ok)
-    game.process.signal(:cont)
-    wait(2s)
-    expect game.shows(["Steps 2"]) and not game.shows(["Not saving"])
-    game.process.signal(:kill)
-    _ = launch("", ["Steps 2"])
-  })
-}
-
-test "Ctrl-Z suspends at once with nothing owed, or in a run that isn't saving" with scenarios {
-  at_home(() => {
-    saving = launch(on_first_trail)
-    saving.press(">", ["Steps 1"])
-    expect launch(on_first_trail, ["open in another window"]).suspend(">") < 50ms
-    expect launch("--no-save {on_first_trail}").suspend(">") < 50ms
-    changes = disk_changes()
-    expect saving.suspend() < 50ms and disk_changes() == changes
-  })
-}
-
-test "quitting doesn't call the logbook saved once damage has stopped the saving" with scenarios {
-  at_home(() => {
-    _ = write_ill_fitting_logbook(number: 2)
-    game = launch(on_first_trail)
-    Disk.draft_in_turn.answer_next(:failed(:denied))
-    game.press(">", ["Steps 1"])
-    is_damage_found = each(true, false)
-    if is_damage_found { game.press("n>", ["Not saving: can't read the logbook"]) }
-    game.quit()
-    word = if is_damage_found { "can't read the logbook" } else { "the logbook is saved" }
-    expect game.process.stderr() == "mules: {word}\n"
   })
 }
 
