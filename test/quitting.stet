@@ -47,68 +47,23 @@ fn save_one_step() {
   quit_printing(window, "")
 }
 
-fn with_nowhere_for_the_folder_at_first() {
-  start_afresh()
-  file_details.chmod("home/state", 0o555)
-  var window = launch("Steps 0")
-  _ = window.press(right, cannot_write)
-  file_details.chmod("home/state", 0o755)
-  _ = window.press(right, "Steps 2")
-  quit_printing(window, "")
-  expect_saved_steps(2)
+type Timing = before_any_run | between_runs | during_the_run
+
+// `timing` is when it usually comes. The first two only matter while the game has no folder.
+table Mishap       | timing: Timing  | notice: Str {
+  read_only_state  | :before_any_run | cannot_write
+  read_only_home   | :before_any_run | cannot_write
+  read_only_folder | :during_the_run | cannot_write
+  closed_folder    | :during_the_run | cannot_write
+  read_only_file   | :during_the_run | cannot_write
+  unreadable_file  | :during_the_run | cannot_write
+  file_for_folder  | :during_the_run | cannot_write
+  folder_for_file  | :during_the_run | cannot_write
+  damaged_file     | :during_the_run | cannot_read
 }
 
-fn with_a_read_only_folder() {
-  start_afresh()
-  save_one_step()
-  file_details.chmod("home/state/mules", 0o555)
-  var window = launch("Steps 1")
-  _ = window.press(right, "Steps 2")
-  quit_printing(window, "mules: can't write the logbook\n")
-  file_details.chmod("home/state/mules", 0o755)
-  expect_saved_steps(1)
-}
-
-fn with_a_linked_logbook() {
-  start_afresh()
-  save_one_step()
-  io.rename("home/state/mules/logbook", "home/aside")
-  link("state/mules/logbook", to: "../../aside")
-  before = io.read("home/aside")
-  var window = launch("Steps 0")
-  _ = window.press("", cannot_read)
-  _ = window.press(right, "Steps 1")
-  quit_printing(window, "")
-  if io.read("home/aside") != before or not is_link("home/state/mules/logbook") {
-    panic("it changed the link or its file")
-  }
-
-  io.rename("home/aside", "home/state/mules/logbook")
-  io.rename("home/state/mules", "home/aside")
-  link("state/mules", to: "../aside")
-  window = launch("Steps 1")
-  _ = window.press(right, "Steps 2")
-  quit_printing(window, "")
-  expect_saved_steps(2)
-}
-
-fn link(at: Str, to: Str) {
-  file_details.make_symlink_below(io.Folder.open_to_edit("home"), at, to)
-}
-
-fn is_link(path: Path) -> Bool { file_details.metadata(path, follow: false)?.kind is :link }
-
-// The first two are there before the game's folder is. The rest befall a logbook during a run.
-type Mishap =
-  | read_only_state
-  | read_only_home
-  | read_only_folder
-  | closed_folder
-  | read_only_file
-  | unreadable_file
-  | file_for_folder
-  | folder_for_file
-  | damaged_file
+// What happens between the step that can't be saved and the q.
+type Sequel = quit_at_once | see_notice | mend | mend_and_step
 
 fn cause(mishap: Mishap) {
   match mishap {
@@ -151,16 +106,27 @@ fn mend(mishap: Mishap) {
 }
 
 // The last word on saving is true, and nothing else is printed.
-fn quit_after(mishap: Mishap, is_mended: Bool) {
-  Console.print("{mishap}, mended: {is_mended}")
+fn quit_after(mishap: Mishap, timing: Timing, sequel: Sequel) {
+  Console.print("{mishap}, {timing}, {sequel}")
   start_afresh()
-  steps = if mishap is :read_only_state | :read_only_home { 0 } else { 1 }
-  if steps == 0 { cause(mishap) } else { save_one_step() }
-  var window = launch("Steps {steps}")
-  if steps == 1 { cause(mishap) }
-  _ = window.press(right, "Steps {steps + 1}")
-  _ = window.press("", "Not saving")
+  var saved_steps = 0
+  if timing is not :before_any_run {
+    save_one_step()
+    saved_steps = 1
+  }
+
+  if timing is not :during_the_run { cause(mishap) }
+  var window = launch("Steps {saved_steps}")
+  if timing is :during_the_run { cause(mishap) }
+  var steps = saved_steps + 1
+  _ = window.press(right, "Steps {steps}")
+  if sequel is not :quit_at_once { _ = window.press("", mishap.notice) }
+  is_mended = sequel is :mend | :mend_and_step
   if is_mended { mend(mishap) }
+  if sequel is :mend_and_step {
+    steps += 1
+    _ = window.press(right, "Steps {steps}")
+  }
 
   // The game may not look above its folder, so it can't tell that making two will be denied.
   if mishap is :read_only_home {
@@ -172,8 +138,14 @@ fn quit_after(mishap: Mishap, is_mended: Bool) {
   }
 
   if not is_mended { mend(mishap) }
-  expect_saved_steps(if is_mended { steps + 1 } else { steps })
+  expect_saved_steps(if is_mended { steps } else { saved_steps })
 }
+
+fn link(at: Str, to: Str) {
+  file_details.make_symlink_below(io.Folder.open_to_edit("home"), at, to)
+}
+
+fn is_link(path: Path) -> Bool { file_details.metadata(path, follow: false)?.kind is :link }
 
 table Link    | stays_inside: Bool {
   up_and_out  | false
@@ -234,6 +206,29 @@ fn quit_with_link(kind: Link, is_there_at_start: Bool) {
   expect_saved_steps(if kind.stays_inside { 2 } else { 1 })
 }
 
+fn with_a_linked_logbook() {
+  start_afresh()
+  save_one_step()
+  io.rename("home/state/mules/logbook", "home/aside")
+  link("state/mules/logbook", to: "../../aside")
+  before = io.read("home/aside")
+  var window = launch("Steps 0")
+  _ = window.press("", cannot_read)
+  _ = window.press(right, "Steps 1")
+  quit_printing(window, "")
+  if io.read("home/aside") != before or not is_link("home/state/mules/logbook") {
+    panic("it changed the link or its file")
+  }
+
+  io.rename("home/aside", "home/state/mules/logbook")
+  io.rename("home/state/mules", "home/aside")
+  link("state/mules", to: "../aside")
+  window = launch("Steps 1")
+  _ = window.press(right, "Steps 2")
+  quit_printing(window, "")
+  expect_saved_steps(2)
+}
+
 fn can_obey_permissions() -> Bool {
   if Process.user() != 0 { return true }
   tried = exec.run("setpriv --bounding-set=-dac_override,-dac_read_search true") catch _ {
@@ -254,10 +249,10 @@ fn main() {
   }
 
   for mishap in Mishap.all {
-    for is_mended in [true, false] { quit_after(mishap, is_mended) }
+    for sequel in [Sequel.mend, :see_notice] { quit_after(mishap, mishap.timing, sequel) }
   }
 
-  with_nowhere_for_the_folder_at_first()
-  with_a_read_only_folder()
+  quit_after(:read_only_state, :before_any_run, :mend_and_step)
+  quit_after(:read_only_folder, :between_runs, :quit_at_once)
   with_a_linked_logbook()
 }
