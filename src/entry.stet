@@ -5,13 +5,13 @@ import ./score { Score }
 import ./walker { Id }
 
 // `lost_after` is how many of the moves it took to reach a known dead end.
-pub data Attempt { moves: List<Move>, selected: Id, lost_after: Size? }
+pub data SavedAttempt { moves: List<Move>, selected: Id, lost_after: Size? }
 
 pub data Entry {
   par: Score,
-  attempt: Attempt,
+  attempt: SavedAttempt,
   // What u would bring back. There's only one while `attempt` has no moves.
-  before_restart: Attempt?,
+  before_restart: SavedAttempt?,
   is_clear: Bool,
   hints: Int,
   bests: Bests,

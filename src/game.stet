@@ -1,7 +1,7 @@
 // One player's attempt at one trail. This module knows nothing about the screen.
 import ./bests { Bests }
 import ./canyon { Canyon, Command, Move, Refusal }
-import ./entry { Attempt, Entry }
+import ./entry { SavedAttempt, Entry }
 import ./history { Progress, reached }
 import ./puzzle { Puzzle }
 import ./score { Score }
@@ -240,7 +240,7 @@ pub spec fn Game.is_fresh(self) -> Bool {
 }
 
 // Unlike a restart, this leaves nothing for undo to bring back.
-pub fn Game.give_up(edit self) {
+pub fn Game.strike_off(edit self) {
   self = Game { ..Game.new(copy @puzzle, @hints), bests: @bests }
 }
 
@@ -265,8 +265,8 @@ pub fn Game.hint(edit self, max_positions: Int = max_search_positions) {
   }
 }
 
-fn Game.attempt(self) -> Attempt {
-  Attempt { moves: @moves, selected: @selected, lost_after: @lost_after }
+fn Game.attempt(self) -> SavedAttempt {
+  SavedAttempt { moves: @moves, selected: @selected, lost_after: @lost_after }
 }
 
 pub fn Game.entry(self) -> Entry {
@@ -297,7 +297,7 @@ pub fn Game.resume(puzzle: Puzzle, entry: Entry) -> Game? {
   game
 }
 
-fn Game.at_end_of(puzzle: Puzzle, attempt: Attempt) -> Game? {
+fn Game.at_end_of(puzzle: Puzzle, attempt: SavedAttempt) -> Game? {
   var game = Game.replayed(puzzle, attempt.moves)
   if game.moves != attempt.moves { return none }
   game.select(attempt.selected)

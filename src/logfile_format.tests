@@ -22,3 +22,10 @@ test "a logbook from before trails could be struck off still opens" {
   expect decode(codec.from_hex(written) else panic("it's hex"))?.logbook
     == logbook_with(game.entry())
 }
+
+test "a logbook is written byte for byte as it has been since trails could be struck off" {
+  written = "1db36a43830728a2e0abed82766b447c01c0b185606282766b447c01c0b18586e1193b368d643e6d"
+    + "767c1ff9e0008334076f517e59a3025e5aebd900c13682c04d5100c13682c04d5100c13682c04d51"
+    + "e000822a53019d000d03821c5d7871e0e0"
+  expect codec.hex(encode(logbook_after(3)).contents) == written
+}

@@ -143,9 +143,9 @@ pub fn Tour.choose(edit self, trail: TrailId) {
 pub fn Tour.strike_off(edit self, trail: TrailId) {
   if trail == @here {
     @stay_here()
-    if edit @game() is some(game) { game.give_up() }
+    if edit @game() is some(game) { game.strike_off() }
   } else if edit @kept.get(trail) is some(game) {
-    game.edit_value(it => it.give_up())
+    game.edit_value(it => it.strike_off())
   }
 }
 

@@ -87,6 +87,8 @@ fn keep_scouting(edit app: App) {
 
 fn show_trail(edit app: App, rows: Int) {
   if edit app.tour.game() is some(game) {
+    // A refusal hides a dead end's warning until the next key, even one that does nothing or leaves
+    // the trail. So this sees every key first, and passes it on.
     ui.intercept_keys(_ => {
       game.recall_dead_end()
       false
