@@ -55,7 +55,7 @@ pub fn App.scout_on(edit self) {
 spec fn App.entry_due(self, trail: TrailId) -> Entry? {
   held = @logbook.entries.get(trail)
   game = @tour.game() else return held
-  if trail == @tour.here and (held is not none or game.moves.size > 0) {
+  if trail == @tour.here and (held is not none or game.attempt.moves.size > 0) {
     game.entry()
   } else {
     held
@@ -76,7 +76,7 @@ pub fn App.update_logbook(edit self) {
   is_stale = if @logbook.entries.get(here) is some(held) {
     held != entry
   } else {
-    not game.moves.is_empty()
+    not game.attempt.moves.is_empty()
   }
 
   if not is_stale and @logbook.last_shown == here { return }

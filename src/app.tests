@@ -78,11 +78,11 @@ test "a tour agrees with a diary, even when keys come during scouting" (seed: In
         app.tour.go_back()
         diary.go_back()
       }
-      :hint => if edit app.tour.game() is some(game) and not game.canyon.is_clear() {
+      :hint => if edit app.tour.game() is some(game) and not game.is_clear() {
         game.hint()
         diary.hints.increment(diary.at)
         diary.moves.increment(diary.at)
-        if game.canyon.is_clear() { diary.cleared.add(diary.at) }
+        if game.is_clear() { diary.cleared.add(diary.at) }
       }
       :strike_off => if rng.choice(diary.moves.keys()) is some(trail) {
         is_yes = rng.chance(0.7)
@@ -99,7 +99,7 @@ test "a tour agrees with a diary, even when keys come during scouting" (seed: In
     expect app.tour.here == diary.at
     expect app.tour.game()?.hints == diary.hints.get(diary.at)
     if app.tour.game() is some(game) {
-      expect game.moves.size == (diary.moves.get(diary.at) else 0)
+      expect game.attempt.moves.size == (diary.moves.get(diary.at) else 0)
     }
 
     expect Set.of(app.logbook.trails()) == Set.of(diary.moves.keys())
@@ -129,7 +129,8 @@ test "a trail that's struck off at any turn of its scouting starts afresh, even 
     struck.answer(true)
     expect struck.logbook.last_shown == app.logbook.last_shown
     struck.wait()
-    expect struck.tour.here == repeat and struck.tour.game() == Game.new(played.puzzle, hints: 1)
+    expect struck.tour.here == repeat
+      and struck.tour.game() == Game.new(played.attempt.puzzle, hints: 1)
     expect struck.logbook.entries.is_empty() and not struck.has_found_damage
     app.scout_on()
   }

@@ -1,10 +1,13 @@
 import random
 import /test/plain_search { stances }
+import ./canyon { Canyon }
 import ./generator { generate }
 import ./helpers { command_for, ledge, puzzle_of, sample, sketch }
+import ./history { Progress }
 import ./level { Level }
+import ./score { Score }
 import ./trail { Trail }
-import ./walker { Lineup }
+import ./walker { Lineup, carrier }
 import ./wording
 
 fn game_of(start: Canyon) -> Game { Game.new(puzzle_of(start)) }
@@ -22,25 +25,25 @@ fn Game.press(edit self, keys: Str) {
 test "steps and ties are counted, and refusals and untying aren't" {
   var game = game_of(sample([0], [2]))
   game.press("<>>1><<v")
-  expect game.score == Score { steps: 4, knots: 1 } and game.score.points() == 9
-  expect game.notice() == :refused(:no_ramp)
+  expect game.attempt.score == Score { steps: 4, knots: 1 } and game.attempt.score.points() == 9
+  expect game.attempt.notice() == :refused(:no_ramp)
 }
 
 test "the selection goes round the handlers, and leaves one who has gone home" {
   var game = game_of(sample([0], [2]))
   game.press("  >>^> <<<<<<<")
-  expect game.notice() == :went_home(2) and game.selected == carrier
+  expect game.attempt.notice() == :went_home(2) and game.attempt.selected == carrier
   game.press(" >>")
-  expect game.notice() == :delivered(0)
+  expect game.attempt.notice() == :delivered(0)
   game.press(">> ")
-  expect game.canyon.is_clear() and game.score == game.puzzle.par
+  expect game.is_clear() and game.attempt.score == game.attempt.puzzle.par
 }
 
 test "undo brings back a string that went home, and selects its handler" {
   var game = game_of(sample([0], [2]))
   game.press("u>>^> <<<<<<<u")
-  expect sketch(game.canyon) == ". H-x-x . . . . . ." and game.selected == 2
-  expect game.score.steps == 10
+  expect sketch(game.attempt.canyon) == ". H-x-x . . . . . ." and game.attempt.selected == 2
+  expect game.attempt.score.steps == 10
 }
 
 test "restarting clears the score" {
@@ -58,18 +61,21 @@ test "the score is what an onlooker would count, and undo takes back one move" (
   keys = "<<<>>>^v12 "
   var game = Game.new(generate(:squeeze, each(1..4))), seen = Score {}
   for choice in choices {
-    before = copy game
+    before = copy game.attempt
     at = choice % keys.size
     game.press(keys[at..at + 1])
     was = before.canyon.walkers
-    if any id in 0..was.size { was[id].spot != game.canyon.walkers[id].spot } { seen.steps += 1 }
-    if loose_count(game.canyon) < loose_count(before.canyon) { seen.knots += 1 }
-    expect game.score == seen
+    if any id in 0..was.size { was[id].spot != game.attempt.canyon.walkers[id].spot } {
+      seen.steps += 1
+    }
 
-    if game.canyon != before.canyon {
+    if loose_count(game.attempt.canyon) < loose_count(before.canyon) { seen.knots += 1 }
+    expect game.attempt.score == seen
+
+    if game.attempt.canyon != before.canyon {
       var undone = copy game
       undone.undo()
-      expect undone.canyon == before.canyon and undone.score == before.score
+      expect undone.attempt.canyon == before.canyon and undone.attempt.score == before.score
     }
   }
 }
@@ -95,7 +101,7 @@ test "on every level, a game agrees with an onlooker through hints, undos and re
   set_time_limit(120s)
   level = each(Level.all)
   var rng = random.new(level.number()), game = Game.new(generate(level, 1)), times_cleared = 0
-  var onlooker = Onlooker { seen: [Progress { canyon: game.canyon, score: Score {} }] }
+  var onlooker = Onlooker { seen: [Progress { canyon: game.attempt.canyon, score: Score {} }] }
   for _ in 0..400 {
     // Wander off and undo the way back, so that the hints still lead through the whole solution.
     on_course = onlooker.seen.size
@@ -103,7 +109,7 @@ test "on every level, a game agrees with an onlooker through hints, undos and re
       keys = "<<<>>>^v123 "
       at = rng.below(keys.size + 1)
       if at == keys.size { game.hint(max_positions: 200) } else { game.press(keys[at..at + 1]) }
-      onlooker.watch(game.canyon)
+      onlooker.watch(game.attempt.canyon)
       expect_agreement(game, onlooker)
     }
 
@@ -113,14 +119,14 @@ test "on every level, a game agrees with an onlooker through hints, undos and re
       expect_agreement(game, onlooker)
     }
 
-    if game.canyon.is_clear() {
-      expect game.score == game.puzzle.par
+    if game.is_clear() {
+      expect game.attempt.score == game.attempt.puzzle.par
       times_cleared += 1
       game.restart()
       onlooker.seen.truncate(1)
     } else {
       game.hint()
-      onlooker.watch(game.canyon)
+      onlooker.watch(game.attempt.canyon)
     }
 
     expect_agreement(game, onlooker)
@@ -131,26 +137,26 @@ test "on every level, a game agrees with an onlooker through hints, undos and re
 
 fn expect_agreement(game: Game, onlooker: Onlooker) {
   seen = onlooker.latest()
-  expect game.canyon == seen.canyon and game.score == seen.score
-  expect game.moves.size == onlooker.seen.size - 1
-  expect game.canyon.has_handler(game.selected) or game.canyon.is_clear()
+  expect game.attempt.canyon == seen.canyon and game.attempt.score == seen.score
+  expect game.attempt.moves.size == onlooker.seen.size - 1
+  expect game.attempt.canyon.has_handler(game.attempt.selected) or game.is_clear()
 }
 
 test "hints finish the trail from wherever the player has got to" {
   (keys, points) = each(("", 15), ("1", 20), (">>> <", 15), ("><", 17))
   var game = game_of(sample([0], [2]))
   game.press(keys)
-  made = game.moves.size
+  made = game.attempt.moves.size
   for _ in 0..50 { game.hint() }
-  expect game.canyon.is_clear() and game.score.points() == points
-  expect game.hints == game.moves.size - made
+  expect game.is_clear() and game.attempt.score.points() == points
+  expect game.hints == game.attempt.moves.size - made
 }
 
 test "a hint still counts after it's undone" {
   var game = game_of(sample([0], [2]))
   game.hint()
   game.undo()
-  expect game.hints == 1 and game.score == Score {}
+  expect game.hints == 1 and game.attempt.score == Score {}
 }
 
 // The mail is in the wrong order, and the climber who could help to sort it is a step from home.
@@ -165,22 +171,22 @@ test "a hint says when there's no way through" {
   var game = almost_lost()
   game.press("<")
   game.hint()
-  expect game.notice() == :stuck
+  expect game.attempt.notice() == :stuck
 }
 
 test "a search that gives up announces nothing, and what a hint then finds stays" {
   var game = almost_lost()
   game.command(:walk(:uphill), max_positions: 1)
-  expect game.notice() == :went_home(3)
+  expect game.attempt.notice() == :went_home(3)
   game.hint()
-  expect game.notice() == :stuck and game.hints == 0
+  expect game.attempt.notice() == :stuck and game.hints == 0
   for key in "< 1uu".chars {
     game.press("{key}")
-    expect game.notice() == :stuck
+    expect game.attempt.notice() == :stuck
   }
 
   game.undo()
-  expect game.notice() is none
+  expect game.attempt.notice() is none
 }
 
 fn Game.says_no_way(self) -> Bool { wording.status(self).starts_with("There's no way through") }
@@ -200,9 +206,9 @@ test "the player is told of a dead end just when there is one, in every position
   var games = Deque<Game>(), seen = Set.of([stances(start)])
   games.push_back(game_of(start))
   while games.pop_front() is some(game) {
-    for choice in plain_search.choices(game.canyon) {
+    for choice in plain_search.choices(game.attempt.canyon) {
       var next = copy game
-      while next.selected != choice.move.handler { next.select_next() }
+      while next.attempt.selected != choice.move.handler { next.select_next() }
       expect next.says_no_way() == game.says_no_way()
       next.command(choice.move.command)
       expect next.says_no_way() == dead_ends.has(stances(choice.next))
@@ -221,11 +227,11 @@ test "a hint that gives up changes nothing" {
   var game = game_of(sample([1, 0], [2]))
   game.press("21")
   game.hint(max_positions: 10)
-  expect game.notice() == :too_tangled and game.moves.size == 2 and game.hints == 0
+  expect game.attempt.notice() == :too_tangled and game.attempt.moves.size == 2 and game.hints == 0
 }
 
 fn Game.resumed(self) -> Game {
-  Game.resume(@puzzle, @entry()) else panic("its own entry fits")
+  Game.resume(@attempt.puzzle, @entry()) else panic("its own entry fits")
 }
 
 test "a resumed game is as it was left, and stays so through every undo" (seed: Int) {
@@ -240,9 +246,10 @@ test "a resumed game is as it was left, and stays so through every undo" (seed: 
   }
 
   var resumed = game.resumed()
-  for _ in 0..=game.moves.size + 2 {
+  for _ in 0..=game.attempt.moves.size + 2 {
     expect resumed.entry() == game.entry()
-    expect resumed.canyon == game.canyon and resumed.score == game.score
+    expect resumed.attempt.canyon == game.attempt.canyon
+      and resumed.attempt.score == game.attempt.score
     resumed.undo()
     game.undo()
   }
@@ -254,16 +261,16 @@ test "a dead end that a restart put aside is resumed with it" {
   game.restart()
   game.select_next()
   var resumed = game.resumed()
-  expect resumed.notice() is none and resumed.selected == 3
+  expect resumed.attempt.notice() is none and resumed.attempt.selected == 3
   resumed.undo()
-  expect resumed.notice() == :stuck
+  expect resumed.attempt.notice() == :stuck
 }
 
 test "an entry that calls a position a dead end isn't believed" {
   game = almost_lost()
   var entry = game.entry()
-  entry.attempt.lost_after = each(0, game.moves.size, 999)
-  expect Game.resume(game.puzzle, entry)?.entry() == game.entry()
+  entry.attempt.lost_after = each(0, game.attempt.moves.size, 999)
+  expect Game.resume(game.attempt.puzzle, entry)?.entry() == game.entry()
 }
 
 test "an entry with a refused move or another par isn't resumed" {
@@ -275,5 +282,5 @@ test "an entry with a refused move or another par isn't resumed" {
     entry.par.steps += 1
   }
 
-  expect Game.resume(game.puzzle, entry) is none
+  expect Game.resume(game.attempt.puzzle, entry) is none
 }

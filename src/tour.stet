@@ -96,8 +96,8 @@ fn Tour.resume(edit self, puzzle: Puzzle, logbook: Logbook) fails EntryDoesNotFi
 // Returns whether this is the puzzle that was last shown. During scouting, that's on the trail that
 // was last left.
 fn Tour.is_repeat(self, puzzle: Puzzle) -> Bool {
-  if @game() is some(game) { return puzzle.is_same_as(game.puzzle) }
-  @way_back.last() is some(trail) and puzzle.is_same_as(@kept[trail].puzzle)
+  if @game() is some(game) { return puzzle.is_same_as(game.attempt.puzzle) }
+  @way_back.last() is some(trail) and puzzle.is_same_as(@kept[trail].attempt.puzzle)
 }
 
 // Passes over repeats, here if they've shown before, and otherwise as they're scouted.
@@ -105,7 +105,7 @@ pub fn Tour.next_trail(edit self) {
   claim @keeps_every_game(old self)
 
   var next = @here.next()
-  while @kept.get(next) is some(game) and @is_repeat(game.puzzle) { next = next.next() }
+  while @kept.get(next) is some(game) and @is_repeat(game.attempt.puzzle) { next = next.next() }
   @leave_for(next, wants_new: true)
 }
 

@@ -2,6 +2,7 @@
 import extra/term_ui as ui
 import extra/tui { Key, Run, Style }
 import ./app { App }
+import ./attempt { Attempt }
 import ./canyon { Command, Move }
 import ./game { Game }
 import ./logbook_view
@@ -95,7 +96,7 @@ fn show_trail(edit app: App, rows: Int) {
     })
 
     show_game(game, rows)
-    if not game.canyon.is_clear() { move_keys(edit game) }
+    if not game.is_clear() { move_keys(edit game) }
     if ui.is_pressed(:char('u')) or ui.is_pressed(:backspace) { game.undo() }
     if ui.is_pressed(:char('r')) { game.restart() }
   } else {
@@ -136,9 +137,9 @@ fn keys_to_list(app: App) -> List<(Str, Str)> {
   }
 
   if app.tour.game() is some(game) {
-    if not game.canyon.is_clear() { keys.extend([("tab", "switch"), ("h", "hint")]) }
+    if not game.is_clear() { keys.extend([("tab", "switch"), ("h", "hint")]) }
     keys.extend([("u", "undo"), ("r", "restart")])
-    if game.canyon.is_clear() { keys.push(("enter", "onward")) }
+    if game.is_clear() { keys.push(("enter", "onward")) }
   }
 
   keys
@@ -155,35 +156,39 @@ fn show_rules(edit app: App) {
 }
 
 fn show_game(game: Game, rows: Int) {
-  score = game.score
+  attempt = game.attempt
+  score = attempt.score
   ui.row(() => {
     ui.label("Steps {score.steps} · Knots {score.knots} · Score {score.points()}")
     ui.spacer()
     if game.bests.overall is some(best) { ui.label("Best {best.points()} · ") }
-    ui.label("Par {game.puzzle.par.points()}")
+    ui.label("Par {attempt.puzzle.par.points()}")
   })
 
   // If a notice leaves too little room, the picture loses its last row, which is only the river.
   ui.canvas(height: :fixed(min(scene.height, rows - rows_around_picture)), (edit frame) => {
-    scene.draw(edit frame, game.canyon, game.selected)
-    if game.canyon.is_clear() { scene.draw_banner(edit frame, wording.banner(game)) }
+    scene.draw(edit frame, attempt.canyon, attempt.selected)
+    if game.is_clear() { scene.draw_banner(edit frame, wording.banner(attempt)) }
   })
 
   ui.spacer()
-  ui.text(wording.status(game), style: status_style(game))
-  if not game.canyon.is_clear() { ui.styled_text(choices(game)) }
+  ui.text(wording.status(game), style: status_style(attempt))
+  if not game.is_clear() { ui.styled_text(choices(attempt)) }
   ui.spacer()
 }
 
-fn status_style(game: Game) -> Style {
-  if game.notice() is :refused(_) | :stuck | :too_tangled { return Style { color: :red } }
-  if game.notice() is :delivered(_) | :went_home(_) { return Style { color: :green, bold: true } }
+fn status_style(attempt: Attempt) -> Style {
+  if attempt.notice() is :refused(_) | :stuck | :too_tangled { return Style { color: :red } }
+  if attempt.notice() is :delivered(_) | :went_home(_) {
+    return Style { color: :green, bold: true }
+  }
+
   Style {}
 }
 
 // Lists what the selected handler can do from here, with the key for each.
-fn choices(game: Game) -> List<Run> {
-  (canyon, handler) = (game.canyon, game.selected)
+fn choices(attempt: Attempt) -> List<Run> {
+  (canyon, handler) = (attempt.canyon, attempt.selected)
   var keys = Arrow.all.map(arrow => ("{arrow.symbol}", arrow.command))
   for rope in 1..=canyon.mules_of(handler).size { keys.push(("{rope}", :untie(u8(rope)))) }
 
@@ -216,9 +221,7 @@ fn pressed_command() -> Command? {
 }
 
 fn trail_keys(edit tour: Tour) {
-  if tour.game() is some(game) and game.canyon.is_clear() and ui.is_pressed(:enter) {
-    tour.move_on()
-  }
+  if tour.game() is some(game) and game.is_clear() and ui.is_pressed(:enter) { tour.move_on() }
 
   if ui.is_pressed(:char('n')) { tour.next_trail() }
   if ui.is_pressed(:char('p')) { tour.go_back() }

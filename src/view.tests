@@ -54,7 +54,7 @@ test "a notice leaves room for a list of choices that takes two rows" {
   set_time_limit(120s)
   var player = Player.new(:sorting, smallest_window, number: 8)
   plain = player.press(">")
-  expect choices(player.game()).sum(run => run.text.char_count()) > min_columns
+  expect choices(player.game().attempt).sum(run => run.text.char_count()) > min_columns
   player.trouble = :unwritable
   expect lines_that_matter(player.screen())
     == lines_that_matter(plain) + ["{Trouble.unwritable.notice}"]

@@ -1,4 +1,5 @@
 // What the game says to the player.
+import ./attempt { Attempt }
 import ./canyon { Action, Canyon }
 import ./game { Game }
 import ./logbook { Logbook }
@@ -22,12 +23,13 @@ pub fn action_label(canyon: Canyon, handler: Id, action: Action) -> Text {
 
 // Says what has just happened, or else what to do next.
 pub fn status(game: Game) -> Text {
-  if game.canyon.is_clear() { return verdict(game) }
-  notice = game.notice() else return goal(game.canyon)
+  if game.is_clear() { return verdict(game) }
+  attempt = game.attempt
+  notice = attempt.notice() else return goal(attempt.canyon)
   match notice {
     :refused(refusal) => refusal.message
     :delivered(stop) => "Delivered! Mule {stop_letter(stop)} stays at the stop for its oats."
-    :went_home(handler) => "{party_of(game.canyon, handler).handler} is through, and heads home."
+    :went_home(handler) => "{party_of(attempt.canyon, handler).handler} is through, and heads home."
     :stuck => "There's no way through from here. Undo, or restart."
     :too_tangled => "This is too tangled for a hint. Undo some moves, and ask again."
   }
@@ -62,16 +64,17 @@ fn holdup(canyon: Canyon) -> Text? {
   "Mule {stop_letter(stop)} is at its stop, but {reason}."
 }
 
-pub fn banner(game: Game) -> Text {
-  stars = game.score.stars(game.puzzle.par)
+pub fn banner(attempt: Attempt) -> Text {
+  stars = attempt.score.stars(attempt.puzzle.par)
   "The mail got through! {" ★".repeat(stars)}{" ☆".repeat(max_stars - stars)}"
 }
 
 fn verdict(game: Game) -> Text {
-  over = game.score.points() - game.puzzle.par.points()
+  par = game.attempt.puzzle.par
+  over = game.attempt.score.points() - par.points()
   help: Text = if game.hints == 0 { "" } else { " with {game.hints.with_noun("hint", "hints")}" }
   if over == 0 { return "Trail clear{help}. That's par, and can't be beaten!" }
-  "Trail clear{help}, {over} over par. It can be done in {tally(game.puzzle.par)}."
+  "Trail clear{help}, {over} over par. It can be done in {tally(par)}."
 }
 
 pub fn totals(logbook: Logbook) -> Text {

@@ -11,7 +11,7 @@ test "a dead end is announced at once, and until it's undone" {
   expect player.press("u").contains(no_way)
   screen = player.press("u")
   expect screen.contains("Score 28") and not screen.contains(no_way)
-  expect player.press("h".repeat(40)).contains("Score 47") and player.game().canyon.is_clear()
+  expect player.press("h".repeat(40)).contains("Score 47") and player.game().is_clear()
 }
 
 test "a dead end outlasts hints and switches, and comes back with an undone restart" {

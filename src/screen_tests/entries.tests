@@ -51,11 +51,11 @@ test "an entry that doesn't fit its trail is damage, and the trail starts afresh
 type Tally { clears: List<Int> = [], unaided: List<Int> = [], hints: Int = 0 }
 
 fn Tally.watch(edit self, key: Char, before: Game, after: Game) {
-  if key == 'u' or after.moves.size <= before.moves.size { return }
+  if key == 'u' or after.attempt.moves.size <= before.attempt.moves.size { return }
   if key == 'h' { @hints += 1 }
-  if not after.canyon.is_clear() { return }
-  @clears.push(after.score.points())
-  if @hints == 0 { @unaided.push(after.score.points()) }
+  if not after.is_clear() { return }
+  @clears.push(after.attempt.score.points())
+  if @hints == 0 { @unaided.push(after.attempt.score.points()) }
 }
 
 test "new runs change no trail, and the bests are the lowest clears that were seen" (seed: Int) {
@@ -84,7 +84,8 @@ test "new runs change no trail, and the bests are the lowest clears that were se
     }
 
     (game, was) = (player.game(), left.get(player.app.tour.here.level) else continue)
-    expect (game.moves, game.canyon, game.score) == (was.moves, was.canyon, was.score)
+    expect (game.attempt.moves, game.attempt.canyon, game.attempt.score)
+      == (was.attempt.moves, was.attempt.canyon, was.attempt.score)
     expect game.entry().before_restart == was.entry().before_restart
     seen = tallies[player.app.tour.here.level]
     expect game.hints == seen.hints

@@ -22,9 +22,9 @@ test "it lists what each key would do, and explains a refusal" {
 test "each level's solution can be typed in, and scores par" {
   set_time_limit(120s)
   var player = Player.new(each(Level.all))
-  puzzle = player.game().puzzle
+  puzzle = player.game().attempt.puzzle
   for move in puzzle.solution { player.make(move) }
-  expect player.game().canyon.is_clear() and player.game().score == puzzle.par
+  expect player.game().is_clear() and player.game().attempt.score == puzzle.par
 }
 
 test "Backspace undoes a move, or a restart" {

@@ -82,7 +82,7 @@ pub fn Player.tick(edit self) {
 
 // Presses the keys for this move.
 pub fn Player.make(edit self, move: Move) {
-  while @game().selected != move.handler { _ = @press("\t") }
+  while @game().attempt.selected != move.handler { _ = @press("\t") }
   _ = @press(match move.command {
     :walk(way) => if way is :uphill { "<" } else { ">" }
     :turn(lane) => if lane is :wall { "^" } else { "v" }

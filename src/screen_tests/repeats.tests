@@ -21,7 +21,7 @@ test "n passes over the same puzzle, and p goes back to the one that was left" {
 test "Enter passes over the same puzzle at the last level" {
   set_time_limit(120s)
   var player = Player.new(:knotty, number: 394)  // 395 has the same ledges, drawn in another order.
-  while not player.game().canyon.is_clear() { _ = player.press("h") }
+  while not player.game().is_clear() { _ = player.press("h") }
   _ = player.press("\r")
   expect player.shows(:knotty, 396, "Score 0")
 }

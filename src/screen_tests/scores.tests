@@ -9,7 +9,7 @@ test "the verdict compares the score with par" {
   )
   var player = Player.new(:meeting)
   _ = player.press(detour)
-  for move in player.game().puzzle.solution { player.make(move) }
+  for move in player.game().attempt.puzzle.solution { player.make(move) }
   expect player.screen().contains(verdict) and player.screen().contains(stars)
 }
 

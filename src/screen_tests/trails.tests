@@ -28,7 +28,7 @@ test "keys are read while a trail is scouted, and none is kept for the trail tha
 test "Enter goes on to the next level only once the trail is clear" {
   var player = Player.new(:meeting)
   expect player.press("\r").contains("Level 1")
-  for move in player.game().puzzle.solution { player.make(move) }
+  for move in player.game().attempt.puzzle.solution { player.make(move) }
   expect player.press("\r").contains("Level 2: Tight Squeeze · Trail 2")
 }
 
