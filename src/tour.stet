@@ -22,8 +22,7 @@ fn Stage.scouting_for(trail: TrailId, wants_new: Bool) -> Stage {
 pub type Tour {
   pub readonly here: TrailId,
   stage: Stage,
-  // The game on every other trail that has shown. They're frozen because each event copies the
-  // Tour.
+  // The game on every other trail that has shown. They're frozen, since each event copies them.
   kept: Map<TrailId, Frozen<Game>> = Map(),
   // The trails to go back through, with the latest last. Each of them has shown.
   way_back: List<TrailId> = [],

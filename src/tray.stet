@@ -4,8 +4,7 @@
 // A save takes this course:
 // 1. The screen hands a logbook in. It's `waiting`, in place of any earlier one.
 // 2. The saver begins a save, and the logbook is `being_saved`. A newer one may be handed in.
-// 3. The saver ends the save. If that failed, the logbook is `waiting` again, unless a newer one
-//    is.
+// 3. The saver ends the save. If that failed and no newer one has come, it's `waiting` again.
 // 4. The saver pauses before it looks for another, unless `pace` says otherwise.
 //
 // A logbook is owed from the first step until a save of it, or of a newer one, has worked.

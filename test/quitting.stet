@@ -49,7 +49,7 @@ fn save_one_step() {
 
 type Timing = before_any_run | between_runs | during_the_run
 
-// `timing` is when it usually comes. The first two only matter while the game has no folder.
+// `timing` is when it usually comes. The first two mishaps only matter until the game has a folder.
 table Mishap       | timing: Timing  | notice: Str {
   read_only_state  | :before_any_run | cannot_write
   read_only_home   | :before_any_run | cannot_write

@@ -9,7 +9,7 @@ import ./machine {
 }
 
 type Breakdown = full | failing | hung | read_only | gone
-type Page = trail | logbook | rules | too_small
+type Screen = trail | logbook | rules | too_small
 
 type Turn =
   | move
@@ -18,8 +18,8 @@ type Turn =
   | mend_disk
   | pause(tenths: u8)
   | play_on
-  | rest(Page)
-  | suspend(Page)
+  | rest(Screen)
+  | suspend(Screen)
 
 type Turns = List<Turn> where it.size <= 12
 
@@ -79,15 +79,15 @@ fn Sitting.play_on(edit self) {
   }
 }
 
-fn Sitting.on_page(edit self, page: Page, act: fn(edit Sitting)) {
-  toggle = match page {
+fn Sitting.on_screen(edit self, screen: Screen, act: fn(edit Sitting)) {
+  toggle = match screen {
     :logbook => "l"
     :rules => "?"
     :trail | :too_small => ""
   }
 
   @game.send(toggle)
-  if page is :too_small { @game.process.resize(60, 24) }
+  if screen is :too_small { @game.process.resize(60, 24) }
   wait(40ms)
   act(edit self)
   @game.process.resize(80, 24)
@@ -125,8 +125,8 @@ fn Sitting.take_turn(edit self, turn: Turn) {
     :mend_disk => @mend_disk()
     :pause(tenths) => wait(100ms * Int(tenths))
     :play_on => @play_on()
-    :rest(page) => @on_page(page, (edit it) => it.rest())
-    :suspend(page) => @on_page(page, (edit it) => it.suspend())
+    :rest(screen) => @on_screen(screen, (edit it) => it.rest())
+    :suspend(screen) => @on_screen(screen, (edit it) => it.suspend())
   }
 }
 
