@@ -2,6 +2,21 @@
 import /src/level { Level }
 import ./player { Player }
 
+test "README.md's first trail goes as it says" {
+  var player = Player.new(:meeting)
+  for (keys, text) in [
+    (">>>", "Steps 3 · Knots 0 · Score 3"),
+    ("\t<v<<", "Steps 7 · Knots 0 · Score 7"),
+    ("\t>>", "Delivered! Mule A stays at the stop for its oats."),
+    (">>", "Mae is through, and heads home."),
+    ("<<", "Trail clear. That's par, and can't be beaten!"),
+  ] {
+    expect player.press(keys).contains(text)
+  }
+
+  expect player.screen().contains("★ ★ ★") and player.press("\r").contains("Level 2")
+}
+
 test "keys move, untie, undo and restart" {
   var player = Player.new(:meeting)
   expect player.press(">>1<").contains("Steps 2 · Knots 1 · Score 7")
