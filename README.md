@@ -93,17 +93,17 @@ There's no backup of the logbook. **To start afresh,** quit every copy of the ga
 
 `stet prove --thorough` checks the proofs, and `stet test --thorough --scripts` runs the tests. `stet prove --list-claims` gives the exact words of every claim.
 
-These things are proved:
-- **The rules hold for every move on a generated trail.** Nobody passes anyone on the trail, no mule moves without a handler, and no ledge holds more than its length. Mail is delivered, and a handler goes home, just when the rules say. A move that the rules allow is made, and any other is refused for a true reason and changes nothing.
+These things are proved of the code behind the keys:
+- **The rules hold for every move on a generated trail.** Nobody passes anyone on the trail, no mule moves without a handler, and no ledge holds more than its length. Mail is delivered, and a handler goes home, just when the rules say. A move that the rules allow is made, and any other is refused for a true reason and leaves everyone as they were.
 - **The position and the score are those of the moves that haven't been undone.** Undo takes back one move or one restart. A hint that makes a move is always counted.
 - **A best changes only when a move clears the trail,** and never gets worse. The best unaided never changes once a hint has been counted.
 - **Changing trails changes no game and no logbook entry.** Writing a game down as an entry and resuming it on the same puzzle keeps its moves, score, hints and bests. A logbook that's turned into bytes and back is the same.
-- **Only y answers yes to x's question,** and it changes no trail but the one that was named. The code that strikes off refuses a trail with a best and keeps both totals, though it's only tested that y does nothing else to that trail.
+- **At x's question, only y changes a trail,** and only the one that was named. The code that strikes off refuses a trail with a best and keeps both totals, though it's only tested that y runs just that code.
 - **A failed save is still owed,** and while one is owed, the word that's chosen for quitting is "can't write the logbook".
 
 Every trail offered has been solved. That's checked each time a trail is made, by replaying its solution under the player's rules, and it's proved that no puzzle skips the check.
 
-The rest of what this page promises is only tested:
+Take the rest of this page as only tested:
 - **The solver's answers are compared with a plain search's.** That tests that par can't be beaten, that a hint is a best move, and that dead ends are real and announced. The comparison covers par on 55 trails from all seven levels, and the rest in small canyons.
 - **Saving is tested on a simulated machine,** with two copies at once, kills, power cuts, Ctrl-Z, damaged files, and a disk that's full, failing or hung. Scripts also run the built game with real permissions and links, and with 2,000 trails in its logbook.
 - **The keys and the screen are tested by typing and reading back,** in fixed and random runs. That covers the stars, where each key leads, and what reaches the logbook. Nothing proves how soon a key is answered, or that the search for a trail ends.
